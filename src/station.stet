@@ -1,0 +1,115 @@
+// One end of the lock: a controller, and the simulated disk and gate that it acts on.
+import ./controller { Actions, Controller, Message, Record }
+import ./gate { Gate }
+import ./journal { Event, Journal, Side }
+
+// Where a crash interrupts a controller's actions. For one that comes after them all, use `crash`.
+pub type CrashPoint = before_save | before_send | before_drive
+
+pub type Station {
+  pub readonly side: Side,
+  pub readonly saved: Record,
+  pub readonly gate: Gate = Gate {},
+  pub readonly controller: Controller? = none,  // none while it's down
+}
+  // Without authority on the disk, the gate is shut and will stay shut.
+  claim if @saved.standing != :holding { @gate.gap == 0 and @gate.order == :close }
+
+  // A running controller is right about its disk, and about its gate's last order.
+  claim if @controller is some(running) {
+    running.record() == @saved
+      and (running.phase != :closing or @gate.order == :close)
+      and (running.phase != :opening or @gate.order == :open)
+  }
+
+// A station whose gate is shut, and whose controller hasn't started yet.
+pub fn Station.new(side: Side, saved: Record) -> Station { Station { side, saved } }
+
+pub fn Station.is_running(self) -> Bool { @controller is not none }
+
+// Starts the controller from the disk, if it's down.
+pub fn Station.start(edit self, edit journal: Journal) {
+  if @is_running() { return }
+  @controller = Controller.start(@saved)
+  journal.push(:at(@side, :started(@saved)))
+}
+
+pub fn Station.crash(edit self, edit journal: Journal) {
+  if not @is_running() { return }
+  @controller = none
+  journal.push(:at(@side, :crashed))
+}
+
+pub fn Station.move_gate(edit self, edit journal: Journal) {
+  if @gate.move() { journal.push(:at(@side, :moved(@gate.gap))) }
+}
+
+// Gives the controller a tick, and returns the message that it sent, if any.
+pub fn Station.tick(edit self, crash: CrashPoint?, edit journal: Journal) -> Message? {
+  // A grant is only sent once it's saved as given away, with the gate shut for good.
+  claim if result is some(message) {
+    message == :grant(@saved.number)
+      and @saved.standing == :offering
+      and @gate == Gate { gap: 0, order: :close }
+  }
+
+  var running = try @controller
+  actions = running.tick(@gate.sensor())
+  @controller = if crash is none { running } else { none }
+  carry_out(actions, crash, @side, edit @saved, edit @gate, edit journal)
+}
+
+// Gives the controller a message, and returns the one that it sent back, if any.
+pub fn Station.receive(
+  edit self,
+  message: Message,
+  crash: CrashPoint?,
+  edit journal: Journal,
+) -> Message? {
+  // A grant is only acknowledged once it, or a later one, is on the disk.
+  claim if result is some(reply) { reply is :ack(number) and number <= @saved.number }
+
+  var running = @controller else {
+    journal.push(:at(@side, :missed(message)))
+    return none
+  }
+
+  journal.push(:at(@side, :received(message)))
+  actions = running.receive(message)
+  @controller = if crash is none { running } else { none }
+  carry_out(actions, crash, @side, edit @saved, edit @gate, edit journal)
+}
+
+// Carries out the actions that come before the crash, and returns the message to send.
+fn carry_out(
+  actions: Actions,
+  crash: CrashPoint?,
+  side: Side,
+  edit saved: Record,
+  edit gate: Gate,
+  edit journal: Journal,
+) -> Message? {
+  done = completed(actions, crash)
+  if done.save is some(record) {
+    saved = record
+    journal.push(:at(side, :saved(record)))
+  }
+
+  if done.send is some(message) { journal.push(:at(side, :sent(message))) }
+  if done.drive is some(order) {
+    gate.order = order
+    journal.push(:at(side, :ordered(order)))
+  }
+
+  if crash is not none { journal.push(:at(side, :crashed)) }
+  done.send
+}
+
+fn completed(actions: Actions, crash: CrashPoint?) -> Actions {
+  point = crash else return actions
+  match point {
+    :before_save => Actions {}
+    :before_send => Actions { save: actions.save }
+    :before_drive => Actions { save: actions.save, send: actions.send }
+  }
+}

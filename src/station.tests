@@ -1,0 +1,49 @@
+const waiting = Record { standing: :waiting, number: 0 }
+const holding = Record { standing: :holding, number: 1 }
+
+fn started(saved: Record, edit journal: Journal) -> Station {
+  var station = Station.new(:lower, saved)
+  station.start(edit journal)
+  station
+}
+
+test "a crash keeps just the actions that came before it" {
+  (point, saved, reply) = each(
+    (CrashPoint.before_save, waiting, false),
+    (CrashPoint.before_send, holding, false),
+    (CrashPoint.before_drive, holding, true),
+  )
+  var journal = Journal()
+  var station = started(waiting, edit journal)
+  expect (station.receive(:grant(1), point, edit journal) is not none) == reply
+  expect station.saved == saved and station.gate == Gate {} and not station.is_running()
+}
+
+test "a controller that's down misses messages and ticks" {
+  var journal = Journal()
+  var station = Station.new(:lower, waiting)
+  expect station.receive(:grant(1), none, edit journal) is none
+  expect station.tick(none, edit journal) is none
+  expect station.saved == waiting and journal == [:at(:lower, :missed(:grant(1)))]
+}
+
+test "the gate opens on its last order while the controller is down" {
+  var journal = Journal()
+  var station = started(waiting, edit journal)
+  _ = station.receive(:grant(1), none, edit journal)
+  station.crash(edit journal)
+  for _ in 0..5 { station.move_gate(edit journal) }
+  expect station.gate.sensor() == :open
+}
+
+test "an order to open that's still pending at a crash can't outlive the authority" {
+  var journal = Journal()
+  var station = started(waiting, edit journal)
+  _ = station.receive(:grant(1), none, edit journal)
+  station.crash(edit journal)
+  station.start(edit journal)
+  expect station.tick(none, edit journal) is none
+  expect station.tick(none, edit journal) == Message.grant(2)
+  station.move_gate(edit journal)
+  expect station.gate.gap == 0
+}
