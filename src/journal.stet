@@ -1,15 +1,7 @@
 // What happens in a run, in order.
 import ./controller { Message, Order, Record }
 import ./gate { Gap }
-
-pub type Side = upper | lower
-
-pub fn Side.other(self) -> Side {
-  match self {
-    :upper => :lower
-    :lower => :upper
-  }
-}
+import ./sides { Side }
 
 // Something that happens at one side, or to a message on its way there.
 pub type Event =
@@ -21,6 +13,9 @@ pub type Event =
   | sent(Message)
   | ordered(Order)
   | moved(Gap)
+  | lost(Message)
+  | delayed(Message, until: Int)
+  | copied(Message, until: Int)  // The copy is held back.
 
 pub type Entry = at(Side, Event)
 

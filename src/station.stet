@@ -1,7 +1,8 @@
 // One end of the lock: a controller, and the simulated disk and gate that it acts on.
 import ./controller { Actions, Controller, Message, Record }
 import ./gate { Gate }
-import ./journal { Event, Journal, Side }
+import ./journal { Event, Journal }
+import ./sides { Side }
 
 // Where a crash interrupts a controller's actions. For one that comes after them all, use `crash`.
 pub type CrashPoint = before_save | before_send | before_drive

@@ -1,0 +1,114 @@
+// The whole canal lock: two stations, and the network between them. Each method is one thing that
+// can happen, and a caller may choose them in any order, so the claims on Lock cover every run.
+import ./controller { Message, Record }
+import ./journal { Journal }
+import ./sides { BySide, Side }
+import ./station { CrashPoint, Station }
+
+// `due` is the tick that it's held back until. It's a note for whoever drives the network, and no
+// rule depends on it.
+pub data Packet { to: Side, message: Message, due: Int = 0 }
+
+pub type Lock { pub readonly stations: BySide<Station>, pub readonly in_flight: List<Packet> }
+  // The two gates are never open together, not even by a crack.
+  claim @stations.upper.gate.gap == 0 or @stations.lower.gate.gap == 0
+
+  // At most one side has authority.
+  claim @stations.upper.saved.standing != :holding or @stations.lower.saved.standing != :holding
+
+  // Authority that was given away only comes back under a higher number, and no number goes down.
+  claim every method {
+    only_advances(old @stations.upper.saved, @stations.upper.saved)
+      and only_advances(old @stations.lower.saved, @stations.lower.saved)
+  }
+
+  // Authority is never lost: one side has it, or it's on its way there.
+  claim is_turn_of(@stations.upper.saved, @stations.lower.saved)
+    or is_turn_of(@stations.lower.saved, @stations.upper.saved)
+
+  // No message is ahead of its sender's disk. That's why an old copy can't pass for a new one.
+  claim every packet in @in_flight {
+    packet.message.number() <= @stations.at(packet.to.other()).saved.number
+  }
+
+  claim @stations.upper.side == :upper and @stations.lower.side == :lower
+
+spec fn only_advances(before: Record, after: Record) -> Bool {
+  if before.standing != :holding and after.standing == :holding {
+    after.number > before.number
+  } else {
+    after.number >= before.number
+  }
+}
+
+// Whether `own` is the side that accepted the latest grant. It still holds, or has issued the next
+// grant, which `other` hasn't yet accepted.
+pub spec fn is_turn_of(own: Record, other: Record) -> Bool {
+  other.standing != :holding and match own.standing {
+    :holding => own.number == other.number
+    :offering => own.number == other.number + 1
+    :waiting => false
+  }
+}
+
+// Both gates are shut, the upper side has authority, and neither controller has started.
+pub fn Lock.new() -> Lock {
+  upper = Station.new(:upper, Record { standing: :holding, number: 0 })
+  lower = Station.new(:lower, Record { standing: :waiting, number: 0 })
+  Lock { stations: BySide { upper, lower }, in_flight: [] }
+}
+
+// How many grants have been accepted. They're numbered from 1.
+pub fn Lock.handovers(self) -> Int {
+  min(@stations.upper.saved.number, @stations.lower.saved.number)
+}
+
+pub fn Lock.start(edit self, side: Side, edit journal: Journal) {
+  @stations.at(side).start(edit journal)
+}
+
+pub fn Lock.crash(edit self, side: Side, edit journal: Journal) {
+  @stations.at(side).crash(edit journal)
+}
+
+pub fn Lock.move_gate(edit self, side: Side, edit journal: Journal) {
+  @stations.at(side).move_gate(edit journal)
+}
+
+pub fn Lock.tick(edit self, side: Side, crash: CrashPoint?, edit journal: Journal) {
+  sent = @stations.at(side).tick(crash, edit journal)
+  if sent is some(message) { @in_flight.push(Packet { to: side.other(), message }) }
+}
+
+// `at` is a position in `in_flight`, here and below. New packets go on its end.
+pub fn Lock.deliver(edit self, at: Int, crash: CrashPoint?, edit journal: Journal) {
+  require 0 <= at < @in_flight.size
+
+  packet = @in_flight.remove(at)
+  sent = @stations.at(packet.to).receive(packet.message, crash, edit journal)
+  if sent is some(message) { @in_flight.push(Packet { to: packet.to.other(), message }) }
+}
+
+pub fn Lock.lose(edit self, at: Int, edit journal: Journal) {
+  require 0 <= at < @in_flight.size
+
+  packet = @in_flight.remove(at)
+  journal.push(:at(packet.to, :lost(packet.message)))
+}
+
+pub fn Lock.delay(edit self, at: Int, until: Int, edit journal: Journal) {
+  require 0 <= at < @in_flight.size
+
+  edit packet = @in_flight[at]
+  packet.due = until
+  journal.push(:at(packet.to, :delayed(packet.message, until)))
+}
+
+// Adds a copy of a packet, and holds the copy back.
+pub fn Lock.duplicate(edit self, at: Int, until: Int, edit journal: Journal) {
+  require 0 <= at < @in_flight.size
+
+  packet = Packet { ..@in_flight[at], due: until }
+  @in_flight.push(packet)
+  journal.push(:at(packet.to, :copied(packet.message, until)))
+}
