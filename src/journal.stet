@@ -17,6 +17,6 @@ pub type Event =
   | delayed(Message, until: Int)
   | copied(Message, until: Int)  // The copy is held back.
 
-pub type Entry = at(Side, Event)
+pub type Entry = tick | at(Side, Event)  // :tick marks the start of each tick.
 
 pub type Journal = List<Entry>
