@@ -1,0 +1,68 @@
+// One run: a spell of faults, and then calm until a handover has finished.
+import ./faults { Faults, Scenario }
+import ./journal { Entry, Journal }
+import ./lock { Lock }
+import ./recovery { recover }
+import ./referee { Breach, Referee }
+
+pub type Ticks = Int where it >= 0, "can't be negative"
+
+pub data Plan { scenario: Scenario, seed: Int, faulty_ticks: Ticks }
+
+// What happened, in one run or in several.
+pub data Totals {
+  handovers: Int = 0,
+  sent: Int = 0,
+  lost: Int = 0,
+  delayed: Int = 0,
+  copied: Int = 0,
+  crashes: Int = 0,
+  old_grants: Int = 0,
+  longest_recovery: Int = 0,  // In ticks.
+}
+
+pub data Observation { tick: Int, entry: Entry, is_old_grant: Bool }
+
+pub data RuleBroken { seed: Int, tick: Int, breach: Breach }
+
+// Adds the run to `totals`, and passes each entry of its journal to `show`.
+pub fn run<E>(plan: Plan, edit totals: Totals, show: fn(Observation) fails E) fails E | RuleBroken {
+  var lock = Lock.new(), faults = Faults.new(plan.scenario, plan.seed), journal = Journal()
+  var observer = Observer { seed: plan.seed }
+  for done in 0..plan.faulty_ticks {
+    faults.run_tick(edit lock, done + 1, edit journal)
+    observer.read(journal, edit totals, show)
+    journal.clear()
+  }
+
+  recovery_ticks = recover(edit lock, edit journal)
+  observer.read(journal, edit totals, show)
+  totals.handovers += lock.handovers()
+  totals.longest_recovery = max(totals.longest_recovery, recovery_ticks)
+}
+
+type Observer { seed: Int, tick: Int = 0, referee: Referee = Referee.new() }
+
+fn Observer.read<E>(edit self, entries: [Entry], edit totals: Totals, show: fn(Observation) fails E)
+    fails E | RuleBroken {
+  for entry in entries {
+    if entry == :tick { @tick += 1 }
+    is_old_grant = @referee.is_old_grant(entry)
+    show(Observation { tick: @tick, entry, is_old_grant })
+    totals.count(entry)
+    if is_old_grant { totals.old_grants += 1 }
+    @referee.check(entry) catch breach { fail RuleBroken { seed: @seed, tick: @tick, breach } }
+  }
+}
+
+fn Totals.count(edit self, entry: Entry) {
+  :at(_, event) = entry else return
+  match event {
+    :sent(_) => @sent += 1
+    :lost(_) | :missed(_) => @lost += 1
+    :delayed(_, _) => @delayed += 1
+    :copied(_, _) => @copied += 1
+    :crashed => @crashes += 1
+    :started(_) | :received(_) | :saved(_) | :ordered(_) | :moved(_) => {}
+  }
+}
