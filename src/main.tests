@@ -1,0 +1,78 @@
+// These tests run the real main on a simulated machine.
+import server/scenarios { CommandResult, run_command }
+
+fn with_tool(scene: fn()) { scenarios.run(main, autostart: false, scene) }
+
+test "a run prints each event, and then a summary" with scenarios {
+  stdout = """
+        1  upper  starts from its record: holding 0
+        1  lower  starts from its record: waiting 0
+        1  upper  orders its gate to close
+        2  upper  saves its record: offering 1
+        2  upper  sends grant 1
+        3  lower  (incoming grant 1 is lost)
+        4  --- the faults stop ---
+        6  upper  sends grant 1
+        7  lower  receives grant 1
+        7  lower  saves its record: holding 1
+        7  lower  sends ack 1
+        7  lower  orders its gate to open
+        7  lower  gate is 1/3 open
+        8  upper  receives ack 1
+        8  upper  saves its record: waiting 1
+        8  lower  gate is 2/3 open
+        9  lower  gate is fully open
+
+    handovers   1
+    messages    3 sent, 1 lost, 0 delayed, 0 repeated
+    crashes     0
+    old grants  0 refused
+    recovery    within 6 ticks of the faults stopping
+    The two gates were never open together.
+
+    """
+  with_tool(() => {
+    expect run_command("run --scenario blackout --ticks 3") == CommandResult { stdout }
+  })
+}
+
+test "a storm's trace shows each fault, and --quiet leaves just its summary" with scenarios {
+  with_tool(() => {
+    trace = run_command("run --seed 3 --ticks 60").stdout
+    for line in [
+      "    4  upper  (incoming ack 1 is delayed until tick 41)",
+      "    7  lower  (incoming grant 1 will come again at tick 32)",
+      "   12  lower  gate is shut",
+      "   17  lower  CRASHES",
+      "   24  lower  is down, and misses grant 3",
+      "   32  lower  receives grant 1, an old copy",
+    ] {
+      expect trace.contains("\n{line}\n")
+    }
+
+    summary = """
+      handovers   5
+      messages    23 sent, 6 lost, 6 delayed, 4 repeated
+      crashes     2
+      old grants  6 refused
+      recovery    within 3 ticks of the faults stopping
+      The two gates were never open together.
+
+      """
+    expect trace.ends_with(summary)
+    expect run_command("run --seed 3 --ticks 60 --quiet") == CommandResult { stdout: summary }
+  })
+}
+
+test "a wrong command line is refused" with scenarios {
+  with_tool(() => {
+    expect run_command("run --ticks -1") == CommandResult {
+      exit_code: 2,
+      stderr: "chamber: --ticks: can't be negative (see --help)\n",
+    }
+
+    for arguments in ["", "run --scenario flood", "run --seed 9223372036854775808"] {
+      expect run_command(arguments).exit_code == 2
+    }
+  })
+}
