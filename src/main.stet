@@ -1,4 +1,5 @@
 // chamber run [--scenario NAME] [--seed N] [--ticks N] [--quiet]
+// chamber sweep [--scenario NAME] [--seeds N] [--ticks N]
 import cli
 import io
 import ./faults { Scenario }
@@ -6,7 +7,9 @@ import ./report
 import ./simulation { Plan, RuleBroken, Ticks, Totals }
 
 // Simulates two canal lock controllers that pass gate authority over an unreliable network.
-type Command = run(Run)  // print what happens in one run
+type Command =
+  | run(Run)      // print what happens in one run
+  | sweep(Sweep)  // try many seeds, and print the totals
 
 data Run {
   scenario: Scenario = :storm,  // which faults happen
@@ -15,8 +18,17 @@ data Run {
   quiet: Bool,                  // print only the summary
 }
 
+data Sweep {
+  scenario: Scenario = :storm,  // which faults happen
+  seeds: Seeds = 1000,          // try each seed from 1 to N
+  ticks: Ticks = 100,           // how long the faults last in each run
+}
+
+type Seeds = Int where it >= 1, "has to be at least 1"
+
 Command is cli.Cli
 Run is cli.Cli { scenario as "--scenario", quiet as "-q --quiet" }
+Sweep is cli.Cli { scenario as "--scenario" }
 
 fn run(options: Run) {
   plan = Plan { scenario: options.scenario, seed: options.seed, faulty_ticks: options.ticks }
@@ -29,11 +41,23 @@ fn run(options: Run) {
   Console.print(report.summary(totals))
 }
 
+fn sweep(options: Sweep) {
+  var totals = Totals {}
+  for seed in 1..=options.seeds {
+    plan = Plan { scenario: options.scenario, seed, faulty_ticks: options.ticks }
+    simulation.run(plan, edit totals, _ => {})
+  }
+
+  Console.print("runs        {options.seeds}")
+  Console.print(report.summary(totals))
+}
+
 fn main() -> u8 {
   command = cli.read<Command>("chamber") catch e { return cli.report(e) }
   {
     match command {
       :run(options) => run(options)
+      :sweep(options) => sweep(options)
     }
   } catch RuleBroken(broken) {
     return io.report(1, "chamber: seed {broken.seed}, tick {broken.tick}: {broken.breach.message}")

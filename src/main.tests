@@ -64,6 +64,24 @@ test "a storm's trace shows each fault, and --quiet leaves just its summary" wit
   })
 }
 
+test "a sweep adds up its runs" with scenarios {
+  stdout = """
+    runs        3
+    handovers   3
+    messages    9 sent, 3 lost, 0 delayed, 0 repeated
+    crashes     0
+    old grants  0 refused
+    recovery    within 6 ticks of the faults stopping
+    The two gates were never open together.
+
+    """
+  with_tool(() => {
+    expect run_command("sweep --scenario blackout --ticks 3 --seeds 3") == CommandResult { stdout }
+    expect run_command("sweep --seeds 1").stdout
+      == "runs        1\n" + run_command("run --seed 1 --quiet").stdout
+  })
+}
+
 test "a wrong command line is refused" with scenarios {
   with_tool(() => {
     expect run_command("run --ticks -1") == CommandResult {
@@ -71,7 +89,12 @@ test "a wrong command line is refused" with scenarios {
       stderr: "chamber: --ticks: can't be negative (see --help)\n",
     }
 
-    for arguments in ["", "run --scenario flood", "run --seed 9223372036854775808"] {
+    for arguments in [
+      "",
+      "sweep --seeds 0",
+      "run --scenario flood",
+      "run --seed 9223372036854775808",
+    ] {
       expect run_command(arguments).exit_code == 2
     }
   })

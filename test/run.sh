@@ -17,3 +17,8 @@ awk '$3 == "gate" { is_open[$2] = ($5 != "shut"); moves++ }
 # A long run, with the seed at the end of its range.
 "$PROGRAM" run --seed 9223372036854775807 --ticks 5000000 --quiet > long
 grep -q 'never open together' long
+
+for scenario in calm lossy slow echoes crashes jams blackout storm; do
+  "$PROGRAM" sweep --scenario "$scenario" --seeds 2000 --ticks 200 > totals
+  grep -qE '^recovery +within ([3-9]|1[0-3]) ticks' totals
+done
