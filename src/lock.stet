@@ -60,6 +60,14 @@ pub fn Lock.new() -> Lock {
 
 // How many grants have been accepted. They're numbered from 1.
 pub fn Lock.handovers(self) -> Int {
+  // It's the holder's number, and a grant that's still on its way doesn't count.
+  claim every side: Side {
+    own = @stations.at(side).saved
+    if is_turn_of(own, @stations.at(side.other()).saved) {
+      result == if own.standing == :holding { own.number } else { own.number - 1 }
+    }
+  }
+
   min(@stations.upper.saved.number, @stations.lower.saved.number)
 }
 

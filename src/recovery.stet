@@ -3,7 +3,7 @@ part proofs/recovery
 
 import ./controller { Controller, Message, next_number, open_ticks }
 import ./gate { travel }
-import ./journal { Journal }
+import ./journal { Entry, Journal }
 import ./lock { Lock, Packet, is_turn_of }
 import ./sides { Side }
 import ./station { Station }
@@ -14,13 +14,14 @@ pub fn recover(edit lock: Lock, edit journal: Journal) -> Int {
   // holder's gate is fully open, within 13 ticks.
   claim terminates
   claim never panics except [next_number]
-  claim result <= 13
+  claim result <= 13 and ticks_in(journal) == ticks_in(old journal) + result
   claim lock.handovers() == (old lock).handovers() + 1
   claim is_handed_to(lock, :upper) or is_handed_to(lock, :lower)
 
   before = lock.handovers()
   var ticks = 0
   while lock.handovers() == before {
+    invariant ticks_in(journal) == ticks_in(old journal) + ticks
     invariant lock.handovers() == before or lock.handovers() == before + 1
     invariant if lock.handovers() == before {
       ticks + ticks_to_acceptance(lock) <= 11
@@ -35,6 +36,7 @@ pub fn recover(edit lock: Lock, edit journal: Journal) -> Int {
   }
 
   while widest_gap(lock) < travel {
+    invariant ticks_in(journal) == ticks_in(old journal) + ticks
     invariant lock.handovers() == before + 1 and ticks <= 10 + widest_gap(lock)
     invariant is_opening(lock) or is_handed_to(lock, :upper) or is_handed_to(lock, :lower)
     decreases travel - widest_gap(lock)
@@ -45,6 +47,8 @@ pub fn recover(edit lock: Lock, edit journal: Journal) -> Int {
 
   ticks
 }
+
+spec fn ticks_in(journal: [Entry]) -> Int { journal.count(entry => entry == :tick) }
 
 spec fn is_handed_to(lock: Lock, side: Side) -> Bool {
   lock.stations.at(side).saved.standing == :holding
@@ -58,6 +62,7 @@ fn widest_gap(lock: Lock) -> Int {
 
 // One tick in which both controllers run, every packet arrives, and no gate sticks.
 fn calm_tick(edit lock: Lock, edit journal: Journal) {
+  claim ticks_in(journal) == ticks_in(old journal) + 1
   claim if lock.handovers() == (old lock).handovers() {
     ticks_to_acceptance(lock) < ticks_to_acceptance(old lock)
   } else {
@@ -87,11 +92,13 @@ fn work(edit lock: Lock, side: Side, edit journal: Journal) {
 // tick.
 fn deliver_all(edit lock: Lock, edit journal: Journal) {
   proved require lock.stations.upper.is_running() and lock.stations.lower.is_running()
+  claim ticks_in(journal) == ticks_in(old journal)
   claim has_delivered(old lock, lock, (old lock).in_flight, :upper)
   claim has_delivered(old lock, lock, (old lock).in_flight, :lower)
 
   count = lock.in_flight.size
   for done in 0..count {
+    invariant ticks_in(journal) == ticks_in(old journal)
     invariant lock.in_flight.size >= count - done
     invariant lock.in_flight[..count - done] == (old lock).in_flight[done..]
     invariant has_delivered(old lock, lock, (old lock).in_flight[..done], :upper)
