@@ -52,6 +52,10 @@ fn sweep(options: Sweep) {
   Console.print(report.summary(totals))
 }
 
+fn breach_message(broken: RuleBroken) -> LogLine {
+  "chamber: seed {broken.seed}, tick {broken.tick}: {broken.breach.message}"
+}
+
 fn main() -> u8 {
   command = cli.read<Command>("chamber") catch e { return cli.report(e) }
   {
@@ -60,7 +64,7 @@ fn main() -> u8 {
       :sweep(options) => sweep(options)
     }
   } catch RuleBroken(broken) {
-    return io.report(1, "chamber: seed {broken.seed}, tick {broken.tick}: {broken.breach.message}")
+    return io.report(1, breach_message(broken))
   }
 
   0

@@ -99,3 +99,8 @@ test "a wrong command line is refused" with scenarios {
     }
   })
 }
+
+test "a breach is reported as a plain sentence" {
+  expect "{breach_message(RuleBroken { seed: 7, tick: 20, breach: :both_open })}"
+    == "chamber: seed 7, tick 20: both gates are open"
+}

@@ -4,7 +4,7 @@ import ./controller { Order }
 import ./journal { Entry }
 import ./sides { BySide }
 
-pub table Breach          | message: Str {
+pub table Breach          | message: LogLine {
   both_open               | "both gates are open"
   both_hold               | "both controllers hold authority"
   moved_without_authority | "a gate was moved without authority"
