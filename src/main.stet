@@ -42,6 +42,15 @@ fn run(options: Run) {
 }
 
 fn sweep(options: Sweep) {
+  // It runs seeds 1 to N in order, each with the scenario and the ticks that were asked for.
+  claim before simulation.run(plan, _, _) {
+    plan.seed == simulation.run.calls.size + 1
+      and plan.scenario == options.scenario
+      and plan.faulty_ticks == options.ticks
+  }
+
+  claim if succeeds { simulation.run.calls.size == options.seeds }
+
   var totals = Totals {}
   for seed in 1..=options.seeds {
     plan = Plan { scenario: options.scenario, seed, faulty_ticks: options.ticks }

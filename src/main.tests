@@ -82,6 +82,34 @@ test "a sweep adds up its runs" with scenarios {
   })
 }
 
+// The numbers in a summary, in the order that it prints them. The recovery time is the last.
+fn numbers_in(summary: Str) -> List<Int> { summary.words().filter_map(word => word.to_int()) }
+
+test "a sweep sums the runs of seeds 1 to N, and reports their longest recovery" with scenarios {
+  with_tool(() => {
+    var sums = List.filled(7, 0), recoveries = List<Int>()
+    for seed in 1..=12 {
+      alone = numbers_in(run_command("run --seed {seed} --ticks 30 --quiet").stdout)
+      for at in 0..7 { sums[at] += alone[at] }
+      recoveries.push(alone[7])
+      expect numbers_in(run_command("sweep --seeds {seed} --ticks 30").stdout)
+        == [seed] + sums + [recoveries.max() else 0]
+    }
+
+    // Otherwise the first or the last recovery could pass for the longest.
+    expect recoveries.max() != recoveries.first() and recoveries.max() != recoveries.last()
+  })
+}
+
+test "the options that are left out have their defaults" with scenarios {
+  with_tool(() => {
+    expect run_command("run") == run_command("run --scenario storm --seed 1 --ticks 100")
+    expect run_command("sweep --seeds 2")
+      == run_command("sweep --scenario storm --seeds 2 --ticks 100")
+    expect run_command("sweep --ticks 0").stdout.starts_with("runs        1000\n")
+  })
+}
+
 test "a wrong command line is refused" with scenarios {
   with_tool(() => {
     expect run_command("run --ticks -1") == CommandResult {

@@ -27,6 +27,10 @@ pub data RuleBroken { seed: Int, tick: Int, breach: Breach }
 
 // Adds the run to `totals`, and passes each entry of its journal to `show`.
 pub fn run<E>(plan: Plan, edit totals: Totals, show: fn(Observation) fails E) fails E | RuleBroken {
+  // A run never hides an earlier run's longer recovery, and never adds one of more than 13 ticks.
+  claim old totals.longest_recovery <= totals.longest_recovery
+  claim totals.longest_recovery <= max(old totals.longest_recovery, 13)
+
   var lock = Lock.new(), faults = Faults.new(plan.scenario, plan.seed), journal = Journal()
   var observer = Observer { seed: plan.seed }
   for done in 0..plan.faulty_ticks {
