@@ -3,6 +3,7 @@
 import cli
 import io
 import ./faults { Scenario }
+import ./referee { Referee }
 import ./report
 import ./simulation { Plan, RuleBroken, Ticks, Totals }
 
@@ -61,20 +62,23 @@ fn sweep(options: Sweep) {
   Console.print(report.summary(totals))
 }
 
-fn breach_message(broken: RuleBroken) -> LogLine {
-  "chamber: seed {broken.seed}, tick {broken.tick}: {broken.breach.message}"
-}
-
-fn main() -> u8 {
-  command = cli.read<Command>("chamber") catch e { return cli.report(e) }
-  {
-    match command {
-      :run(options) => run(options)
-      :sweep(options) => sweep(options)
-    }
-  } catch RuleBroken(broken) {
-    return io.report(1, breach_message(broken))
+// Does the work, and reports a rule that it finds broken. No real run breaks one, so the work is a
+// parameter that a test can replace.
+fn exit_code_of(work: fn() fails RuleBroken) -> u8 {
+  work() catch broken {
+    return io.report(1, "chamber: seed {broken.seed}, tick {broken.tick}: {broken.breach.message}")
   }
 
   0
+}
+
+fn main() -> u8 {
+  // A breach that the referee finds always ends the program with 1, and with no summary.
+  claim if Referee.check failed _ { result == 1 and report.summary never called }
+
+  command = cli.read<Command>("chamber") catch e { return cli.report(e) }
+  exit_code_of(() => match command {
+    :run(options) => run(options)
+    :sweep(options) => sweep(options)
+  })
 }

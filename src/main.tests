@@ -128,7 +128,13 @@ test "a wrong command line is refused" with scenarios {
   })
 }
 
-test "a breach is reported as a plain sentence" {
-  expect "{breach_message(RuleBroken { seed: 7, tick: 20, breach: :both_open })}"
-    == "chamber: seed 7, tick 20: both gates are open"
+fn main_with_breach() -> u8 {
+  exit_code_of(() => fail RuleBroken { seed: 7, tick: 20, breach: :both_open })
+}
+
+test "a breach is reported as a plain sentence, and exits with 1" with scenarios {
+  scenarios.run(main_with_breach, autostart: false, () => {
+    expect run_command("")
+      == CommandResult { exit_code: 1, stderr: "chamber: seed 7, tick 20: both gates are open\n" }
+  })
 }
