@@ -1,28 +1,30 @@
 // Chooses faults from a seed. It acts only through Lock's methods, so it can't evade their claims.
 import random
-import ./journal { Journal }
-import ./lock { Lock }
+import ./controller { next_number }
+import ./journal { Journal, ticks_in }
+import ./lock { Lock, is_handed_over }
+import ./proofs/progress { are_running, has_delivered, is_opening, ticks_to_acceptance }
 import ./sides { Side }
 import ./station { CrashPoint }
 
 // Each column is a chance, in percent. The first three are for a packet that's about to arrive,
-// `crash` is for each tick or message that a controller takes, and `jam` is for each tick of a
-// gate.
-pub table Scenario | lose: Int | delay: Int | repeat: Int | crash: Int | jam: Int {
-  calm             | 0         | 0          | 0           | 0          | 0
-  lossy            | 50        | 0          | 0           | 0          | 0
-  slow             | 0         | 60         | 0           | 0          | 0
-  echoes           | 0         | 0          | 70          | 0          | 0
-  crashes          | 0         | 0          | 0           | 10         | 0
-  jams             | 0         | 0          | 0           | 0          | 70
-  blackout         | 100       | 0          | 0           | 0          | 0
-  storm            | 20        | 25         | 50          | 5          | 20
+// `crash` is for each tick or message that a controller takes, `restart` is for each tick that it's
+// down, and `jam` is for each tick of a gate.
+pub table Scenario | lose: Int | delay: Int | repeat: Int | crash: Int | restart: Int | jam: Int {
+  calm             | 0         | 0          | 0           | 0          | 100          | 0
+  lossy            | 50        | 0          | 0           | 0          | 100          | 0
+  slow             | 0         | 60         | 0           | 0          | 100          | 0
+  echoes           | 0         | 0          | 70          | 0          | 100          | 0
+  crashes          | 0         | 0          | 0           | 10         | 30           | 0
+  jams             | 0         | 0          | 0           | 0          | 100          | 70
+  blackout         | 100       | 0          | 0           | 0          | 100          | 0
+  storm            | 20        | 25         | 50          | 5          | 30           | 20
 }
 
-const restart_percent = 30  // The chance that a crashed controller comes back, in each tick.
 const longest_delay = 40  // In ticks. It's several turns, so that a copy can arrive long outdated.
+pub const latest_tick = Int.max_value() - longest_delay  // After it, a delay could overflow.
 
-pub type Faults { scenario: Scenario, rng: random.Rng }
+pub type Faults { pub readonly scenario: Scenario, rng: random.Rng }
 
 pub fn Faults.new(scenario: Scenario, seed: Int) -> Faults {
   Faults { scenario, rng: random.new(seed) }
@@ -30,23 +32,67 @@ pub fn Faults.new(scenario: Scenario, seed: Int) -> Faults {
 
 // Runs tick number `now`, counting from 1.
 pub fn Faults.run_tick(edit self, edit lock: Lock, now: Int, edit journal: Journal) {
-  journal.push(:tick)
-  for side in Side.all {
-    if now == 1 or @happens(restart_percent) { lock.start(side, edit journal) }
+  require 1 <= now <= latest_tick
+  claim never panics except [next_number]
+  claim @scenario == old @scenario
+  claim ticks_in(journal) == ticks_in(old journal) + 1
+
+  // A calm tick brings the next grant's acceptance closer, or sees it accepted.
+  claim if @scenario == :calm {
+    if lock.handovers() == (old lock).handovers() {
+      ticks_to_acceptance(lock) < ticks_to_acceptance(old lock)
+    } else {
+      lock.handovers() == (old lock).handovers() + 1 and is_opening(lock)
+    }
   }
 
-  @run_network(edit lock, now, edit journal)
-  for side in Side.all {
-    if not @happens(@scenario.jam) { lock.move_gate(side, edit journal) }
-    lock.tick(side, @crash_point(), edit journal)
+  // After that, each one opens the new holder's gate further, until the handover has finished.
+  claim if @scenario == :calm and is_opening(old lock) {
+    lock.handovers() == (old lock).handovers()
+      and lock.widest_gap() == (old lock).widest_gap() + 1
+      and (is_opening(lock) or is_handed_over(lock))
   }
+
+  journal.push(:tick)
+  @restart(edit lock, :upper, now, edit journal)
+  @restart(edit lock, :lower, now, edit journal)
+  @run_network(edit lock, now, edit journal)
+  @work(edit lock, :upper, edit journal)
+  @work(edit lock, :lower, edit journal)
+}
+
+fn Faults.restart(edit self, edit lock: Lock, side: Side, now: Int, edit journal: Journal) {
+  if now == 1 or @happens(@scenario.restart) { lock.start(side, edit journal) }
+}
+
+fn Faults.work(edit self, edit lock: Lock, side: Side, edit journal: Journal) {
+  if not @happens(@scenario.jam) { lock.move_gate(side, edit journal) }
+  lock.tick(side, @crash_point(), edit journal)
 }
 
 // Decides the fate of each packet that's due. Replies and copies wait for a later tick.
 fn Faults.run_network(edit self, edit lock: Lock, now: Int, edit journal: Journal) {
+  spec packets = (old lock).in_flight
+  spec is_calm = old @scenario == :calm and are_running(old lock)
+  require now <= latest_tick
+  claim never panics
+  claim @scenario == old @scenario
+  claim ticks_in(journal) == ticks_in(old journal)
+  claim if is_calm { has_delivered(old lock, lock, packets, now, lock.in_flight) }
+
   count = lock.in_flight.size
   var at = 0  // The packets before this one stay in flight.
-  for _ in 0..count {
+  for done in 0..count {
+    spec end = at + count - done  // Replies and copies start here.
+
+    invariant @scenario == old @scenario
+    invariant ticks_in(journal) == ticks_in(old journal)
+    invariant 0 <= at and end <= lock.in_flight.size
+    invariant if is_calm {
+      lock.in_flight[at..end] == packets[done..]
+        and has_delivered(old lock, lock, packets[..done], now, lock.in_flight[end..])
+    }
+
     if lock.in_flight[at].due > now {
       at += 1
     } else if @happens(@scenario.lose) {
@@ -61,7 +107,10 @@ fn Faults.run_network(edit self, edit lock: Lock, now: Int, edit journal: Journa
   }
 }
 
-fn Faults.happens(edit self, percent: Int) -> Bool { @rng.below(100) < percent }
+fn Faults.happens(edit self, percent: Int) -> Bool {
+  // Every run ends in calm, which leaves nothing to chance, so it's spared the draw.
+  if @scenario == :calm { percent == 100 } else { @rng.below(100) < percent }
+}
 
 fn Faults.later_than(edit self, now: Int) -> Int { now + @rng.between(1, longest_delay) }
 

@@ -165,7 +165,7 @@ test "another seed gives another run" {
 
 test "the calm scenario runs just as recovery does" {
   var lock = Lock.new(), journal = Journal(), ticks = 0
-  for _ in 0..3 { ticks += recover(edit lock, edit journal) }
+  for _ in 0..3 { ticks += recover(edit lock, ticks, edit journal) }
   expect history(:calm, 1, ticks).1 == journal
 }
 

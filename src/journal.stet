@@ -20,3 +20,5 @@ pub type Event =
 pub type Entry = tick | at(Side, Event)  // :tick marks the start of each tick.
 
 pub type Journal = List<Entry>
+
+pub spec fn ticks_in(journal: [Entry]) -> Int { journal.count(entry => entry == :tick) }

@@ -1,6 +1,7 @@
 // The whole canal lock: two stations, and the network between them. Each method is one thing that
 // can happen, and a caller may choose them in any order, so the claims on Lock cover every run.
 import ./controller { Message, Record }
+import ./gate { travel }
 import ./journal { Journal }
 import ./sides { BySide, Side }
 import ./station { CrashPoint, Station }
@@ -51,6 +52,17 @@ pub spec fn is_turn_of(own: Record, other: Record) -> Bool {
   }
 }
 
+// Whether the holder's gate is fully open, and the other side has heard that its grant arrived.
+pub spec fn is_handed_over(lock: Lock) -> Bool {
+  is_handed_to(lock, :upper) or is_handed_to(lock, :lower)
+}
+
+spec fn is_handed_to(lock: Lock, side: Side) -> Bool {
+  lock.stations.at(side).saved.standing == :holding
+    and lock.stations.at(side).gate.gap == travel
+    and lock.stations.at(side.other()).saved.standing == :waiting
+}
+
 // Both gates are shut, the upper side has authority, and neither controller has started.
 pub fn Lock.new() -> Lock {
   upper = Station.new(:upper, Record { standing: :holding, number: 0 })
@@ -70,6 +82,8 @@ pub fn Lock.handovers(self) -> Int {
 
   min(@stations.upper.saved.number, @stations.lower.saved.number)
 }
+
+pub fn Lock.widest_gap(self) -> Int { max(@stations.upper.gate.gap, @stations.lower.gate.gap) }
 
 pub fn Lock.start(edit self, side: Side, edit journal: Journal) {
   @stations.at(side).start(edit journal)
@@ -110,6 +124,11 @@ pub fn Lock.delay(edit self, at: Int, until: Int, edit journal: Journal) {
   edit packet = @in_flight[at]
   packet.due = until
   journal.push(:at(packet.to, :delayed(packet.message, until)))
+}
+
+// Makes every packet that's held back due at once.
+pub fn Lock.release_all(edit self) {
+  for edit packet in @in_flight { packet.due = 0 }
 }
 
 // Adds a copy of a packet, and holds the copy back.

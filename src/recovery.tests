@@ -1,11 +1,12 @@
 import ./controller { Record }
+import ./sides { Side }
 import ./steps { Step, take_step }
 
 test "with no faults, the sides take turns" {
   var lock = Lock.new(), journal = Journal()
-  expect recover(edit lock, edit journal) == 5
+  expect recover(edit lock, 0, edit journal) == 5
   expect lock.stations.lower.gate.gap == 3
-  expect recover(edit lock, edit journal) == 10
+  expect recover(edit lock, 0, edit journal) == 10
   expect lock.stations.upper.gate.gap == 3
   expect lock.stations.lower.saved == Record { standing: :waiting, number: 2 }
 }
@@ -16,7 +17,7 @@ test "the slowest recovery starts from a grant that has only just been accepted"
   lock.start(:lower, edit journal)
   for _ in 0..2 { lock.tick(:upper, none, edit journal) }
   lock.deliver(0, none, edit journal)
-  expect recover(edit lock, edit journal) == 13
+  expect recover(edit lock, 0, edit journal) == 13
 }
 
 test "after any history, a handover finishes" (steps: List<Step>) {
@@ -25,11 +26,47 @@ test "after any history, a handover finishes" (steps: List<Step>) {
 
   number = lock.handovers() + 1
   journal.clear()
-  ticks = recover(edit lock, edit journal)
+  ticks = recover(edit lock, 0, edit journal)
   expect ticks <= 13 and ticks == journal.count(entry => entry == :tick)
 
   side: Side = if number % 2 == 1 { :lower } else { :upper }
   expect lock.stations.at(side).saved == Record { standing: :holding, number }
   expect lock.stations.at(side).gate.sensor() == :open
   expect lock.stations.at(side.other()).saved == Record { standing: :waiting, number }
+}
+
+test "a handover finishes even if every packet in flight is held back for good" {
+  var lock = Lock.new(), journal = Journal()
+  lock.start(:upper, edit journal)
+  for _ in 0..2 { lock.tick(:upper, none, edit journal) }
+  lock.delay(0, Int.max_value(), edit journal)
+
+  var released = copy lock
+  released.release_all()
+  expect recover(edit released, 2, edit journal) == 3
+  expect recover(edit lock, 2, edit journal) == 7
+  expect lock.in_flight.map(packet => packet.due) == [Int.max_value()]
+}
+
+// A tick with no faults, written without Faults.
+fn plain_tick(edit lock: Lock, edit journal: Journal) {
+  journal.push(:tick)
+  for side in Side.all { lock.start(side, edit journal) }
+  count = lock.in_flight.size
+  for _ in 0..count { lock.deliver(0, none, edit journal) }
+  for side in Side.all {
+    lock.move_gate(side, edit journal)
+    lock.tick(side, none, edit journal)
+  }
+}
+
+test "once the packets are released, recovery runs as plain ticks do" (steps: List<Step>, now: u8) {
+  var lock = Lock.new(), journal = Journal()
+  for step in steps { take_step(edit lock, step, edit journal) }
+
+  var plain_lock = copy lock, plain_journal = copy journal
+  lock.release_all()
+  ticks = recover(edit lock, now, edit journal)
+  for _ in 0..ticks { plain_tick(edit plain_lock, edit plain_journal) }
+  expect journal == plain_journal and lock == plain_lock
 }

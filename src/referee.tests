@@ -51,6 +51,6 @@ test "a grant is old once its receiver has saved its number" {
 test "it finds no breach in any history of the real lock" (steps: List<Step>) {
   var lock = Lock.new(), journal = Journal()
   for step in steps { take_step(edit lock, step, edit journal) }
-  _ = recover(edit lock, edit journal)
+  _ = recover(edit lock, 0, edit journal)
   check_all(journal)
 }

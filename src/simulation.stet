@@ -39,7 +39,8 @@ pub fn run<E>(plan: Plan, edit totals: Totals, show: fn(Observation) fails E) fa
     journal.clear()
   }
 
-  recovery_ticks = recover(edit lock, edit journal)
+  lock.release_all()
+  recovery_ticks = recover(edit lock, plan.faulty_ticks, edit journal)
   observer.read(journal, edit totals, show)
   totals.handovers += lock.handovers()
   totals.longest_recovery = max(totals.longest_recovery, recovery_ticks)

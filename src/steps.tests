@@ -12,7 +12,8 @@ pub type Step =
   | tick(Side, CrashPoint?)
   | deliver(u8, CrashPoint?)
   | lose(u8)
-  | duplicate(u8)
+  | delay(u8, until: u8)
+  | duplicate(u8, until: u8)
   | work(Side)  // Several steps with no fault, so that short histories get through handovers.
 
 pub fn take_step(edit lock: Lock, step: Step, edit journal: Journal) {
@@ -24,8 +25,11 @@ pub fn take_step(edit lock: Lock, step: Step, edit journal: Journal) {
     :tick(side, crash) => lock.tick(side, crash, edit journal)
     :deliver(pick, crash) if packets > 0 => lock.deliver(Int(pick) % packets, crash, edit journal)
     :lose(pick) if packets > 0 => lock.lose(Int(pick) % packets, edit journal)
-    :duplicate(pick) if packets > 0 => lock.duplicate(Int(pick) % packets, 0, edit journal)
-    :deliver(_, _) | :lose(_) | :duplicate(_) => {}
+    :delay(pick, until) if packets > 0 => lock.delay(Int(pick) % packets, until, edit journal)
+    :duplicate(pick, until) if packets > 0 => {
+      lock.duplicate(Int(pick) % packets, until, edit journal)
+    }
+    :deliver(_, _) | :lose(_) | :delay(_, _) | :duplicate(_, _) => {}
     :work(side) => {
       lock.start(side, edit journal)
       if packets > 0 { lock.deliver(packets - 1, none, edit journal) }
