@@ -3,7 +3,10 @@ import random
 import ./controller { next_number }
 import ./journal { Journal, ticks_in }
 import ./lock { Lock, is_handed_over }
-import ./proofs/progress { are_running, has_delivered, is_opening, ticks_to_acceptance }
+import ./proofs/progress {
+  are_running, has_delivered, is_opening, is_opening_at, ticks_to_acceptance,
+}
+import ./proofs/replay { is_journaled }
 import ./sides { Side }
 import ./station { CrashPoint }
 
@@ -35,6 +38,7 @@ pub fn Faults.run_tick(edit self, edit lock: Lock, now: Int, edit journal: Journ
   require 1 <= now <= latest_tick
   claim never panics except [next_number]
   claim @scenario == old @scenario
+  claim is_journaled(old lock, lock, old journal, journal)
   claim ticks_in(journal) == ticks_in(old journal) + 1
 
   // A calm tick brings the next grant's acceptance closer, or sees it accepted.
@@ -54,18 +58,52 @@ pub fn Faults.run_tick(edit self, edit lock: Lock, now: Int, edit journal: Journ
   }
 
   journal.push(:tick)
+  prove is_journaled(old lock, lock, old journal, journal)
   @restart(edit lock, :upper, now, edit journal)
   @restart(edit lock, :lower, now, edit journal)
+  prove is_journaled(old lock, lock, old journal, journal)
+  prove if @scenario == :calm {
+    are_running(lock) and ticks_to_acceptance(lock) == ticks_to_acceptance(old lock)
+  }
+
+  prove lock.handovers() == (old lock).handovers() and lock.widest_gap() == (old lock).widest_gap()
+  prove if is_opening(old lock) { is_opening(lock) }
+
   @run_network(edit lock, now, edit journal)
+  prove is_journaled(old lock, lock, old journal, journal)
+  prove if @scenario == :calm { are_running(lock) }
+  prove if @scenario == :calm and is_opening(old lock) {
+    is_opening(lock)
+      and lock.widest_gap() == (old lock).widest_gap()
+      and (lock.stations.upper.saved.standing == :waiting
+        or lock.stations.lower.saved.standing == :waiting)
+  }
+
   @work(edit lock, :upper, edit journal)
   @work(edit lock, :lower, edit journal)
 }
 
 fn Faults.restart(edit self, edit lock: Lock, side: Side, now: Int, edit journal: Journal) {
+  claim is_journaled(old lock, lock, old journal, journal)
+  claim ticks_in(journal) == ticks_in(old journal)
+
   if now == 1 or @happens(@scenario.restart) { lock.start(side, edit journal) }
 }
 
 fn Faults.work(edit self, edit lock: Lock, side: Side, edit journal: Journal) {
+  claim is_journaled(old lock, lock, old journal, journal)
+  claim ticks_in(journal) == ticks_in(old journal)
+
+  // It leaves the other side and the packets in flight alone.
+  claim lock.stations.at(side.other()) == (old lock).stations.at(side.other())
+  claim lock.handovers() == (old lock).handovers()
+  claim every packet in (old lock).in_flight { lock.in_flight.has(packet) }
+
+  // In calm, a gate that's opening moves a step.
+  claim if old @scenario == :calm and is_opening_at(old lock, side) {
+    lock.stations.at(side).gate.gap == (old lock).stations.at(side).gate.gap + 1
+  }
+
   if not @happens(@scenario.jam) { lock.move_gate(side, edit journal) }
   lock.tick(side, @crash_point(), edit journal)
 }
@@ -77,6 +115,7 @@ fn Faults.run_network(edit self, edit lock: Lock, now: Int, edit journal: Journa
   require now <= latest_tick
   claim never panics
   claim @scenario == old @scenario
+  claim is_journaled(old lock, lock, old journal, journal)
   claim ticks_in(journal) == ticks_in(old journal)
   claim if is_calm { has_delivered(old lock, lock, packets, now, lock.in_flight) }
 
@@ -86,6 +125,7 @@ fn Faults.run_network(edit self, edit lock: Lock, now: Int, edit journal: Journa
     spec end = at + count - done  // Replies and copies start here.
 
     invariant @scenario == old @scenario
+    invariant is_journaled(old lock, lock, old journal, journal)
     invariant ticks_in(journal) == ticks_in(old journal)
     invariant 0 <= at and end <= lock.in_flight.size
     invariant if is_calm {

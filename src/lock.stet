@@ -3,6 +3,7 @@
 import ./controller { Message, Record }
 import ./gate { travel }
 import ./journal { Journal }
+import ./proofs/replay { is_journaled }
 import ./sides { BySide, Side }
 import ./station { CrashPoint, Station }
 
@@ -86,18 +87,26 @@ pub fn Lock.handovers(self) -> Int {
 pub fn Lock.widest_gap(self) -> Int { max(@stations.upper.gate.gap, @stations.lower.gate.gap) }
 
 pub fn Lock.start(edit self, side: Side, edit journal: Journal) {
+  claim is_journaled(old self, self, old journal, journal)
+
   @stations.at(side).start(edit journal)
 }
 
 pub fn Lock.crash(edit self, side: Side, edit journal: Journal) {
+  claim is_journaled(old self, self, old journal, journal)
+
   @stations.at(side).crash(edit journal)
 }
 
 pub fn Lock.move_gate(edit self, side: Side, edit journal: Journal) {
+  claim is_journaled(old self, self, old journal, journal)
+
   @stations.at(side).move_gate(edit journal)
 }
 
 pub fn Lock.tick(edit self, side: Side, crash: CrashPoint?, edit journal: Journal) {
+  claim is_journaled(old self, self, old journal, journal)
+
   sent = @stations.at(side).tick(crash, edit journal)
   if sent is some(message) { @in_flight.push(Packet { to: side.other(), message }) }
 }
@@ -105,6 +114,7 @@ pub fn Lock.tick(edit self, side: Side, crash: CrashPoint?, edit journal: Journa
 // `at` is a position in `in_flight`, here and below. New packets go on its end.
 pub fn Lock.deliver(edit self, at: Int, crash: CrashPoint?, edit journal: Journal) {
   require 0 <= at < @in_flight.size
+  claim is_journaled(old self, self, old journal, journal)
 
   packet = @in_flight.remove(at)
   sent = @stations.at(packet.to).receive(packet.message, crash, edit journal)
@@ -113,6 +123,7 @@ pub fn Lock.deliver(edit self, at: Int, crash: CrashPoint?, edit journal: Journa
 
 pub fn Lock.lose(edit self, at: Int, edit journal: Journal) {
   require 0 <= at < @in_flight.size
+  claim is_journaled(old self, self, old journal, journal)
 
   packet = @in_flight.remove(at)
   journal.push(:at(packet.to, :lost(packet.message)))
@@ -120,6 +131,7 @@ pub fn Lock.lose(edit self, at: Int, edit journal: Journal) {
 
 pub fn Lock.delay(edit self, at: Int, until: Int, edit journal: Journal) {
   require 0 <= at < @in_flight.size
+  claim is_journaled(old self, self, old journal, journal)
 
   edit packet = @in_flight[at]
   packet.due = until
@@ -128,12 +140,16 @@ pub fn Lock.delay(edit self, at: Int, until: Int, edit journal: Journal) {
 
 // Makes every packet that's held back due at once.
 pub fn Lock.release_all(edit self) {
+  // It changes nothing that the journal would have to show.
+  claim is_journaled(old self, self, [], [])
+
   for edit packet in @in_flight { packet.due = 0 }
 }
 
 // Adds a copy of a packet, and holds the copy back.
 pub fn Lock.duplicate(edit self, at: Int, until: Int, edit journal: Journal) {
   require 0 <= at < @in_flight.size
+  claim is_journaled(old self, self, old journal, journal)
 
   packet = Packet { ..@in_flight[at], due: until }
   @in_flight.push(packet)

@@ -5,6 +5,7 @@ import ./gate { travel }
 import ./journal { Journal, ticks_in }
 import ./lock { Lock, is_handed_over }
 import ./proofs/progress { is_opening, ticks_to_acceptance }
+import ./proofs/replay { is_journaled }
 
 // Runs the calm scenario from the tick after `last_tick` until one more handover has finished, and
 // returns how many ticks that took. Packets that are held back stay so until they're due.
@@ -19,10 +20,13 @@ pub fn recover(edit lock: Lock, last_tick: Int, edit journal: Journal) -> Int {
   claim lock.handovers() == (old lock).handovers() + 1
   claim is_handed_over(lock)
 
+  claim is_journaled(old lock, lock, old journal, journal)
+
   before = lock.handovers()
   var calm = Faults.new(:calm, 0), ticks = 0  // No seed makes a difference to it.
   while lock.handovers() == before {
     invariant calm.scenario == :calm
+    invariant is_journaled(old lock, lock, old journal, journal)
     invariant ticks_in(journal) == ticks_in(old journal) + ticks
     invariant lock.handovers() == before or lock.handovers() == before + 1
     invariant if lock.handovers() == before {
@@ -39,6 +43,7 @@ pub fn recover(edit lock: Lock, last_tick: Int, edit journal: Journal) -> Int {
 
   while lock.widest_gap() < travel {
     invariant calm.scenario == :calm
+    invariant is_journaled(old lock, lock, old journal, journal)
     invariant ticks_in(journal) == ticks_in(old journal) + ticks
     invariant lock.handovers() == before + 1 and ticks <= 10 + lock.widest_gap()
     invariant is_opening(lock) or is_handed_over(lock)

@@ -1,7 +1,8 @@
 // One end of the lock: a controller, and the simulated disk and gate that it acts on.
 import ./controller { Actions, Controller, Message, Record }
 import ./gate { Gate }
-import ./journal { Event, Journal }
+import ./journal { Entry, Journal }
+import ./proofs/replay { shows_change, shows_exchange }
 import ./sides { Side }
 
 // Where a crash interrupts a controller's actions. For one that comes after them all, use `crash`.
@@ -30,6 +31,12 @@ pub fn Station.is_running(self) -> Bool { @controller is not none }
 
 // Starts the controller from the disk, if it's down.
 pub fn Station.start(edit self, edit journal: Journal) {
+  // It starts with only what it saved, and the journal shows what that was.
+  claim if not (old self).is_running() {
+    @controller == Controller.start(old @saved)
+      and journal == old journal + [:at(@side, :started(old @saved))]
+  }
+
   if @is_running() { return }
   @controller = Controller.start(@saved)
   journal.push(:at(@side, :started(@saved)))
@@ -54,6 +61,9 @@ pub fn Station.tick(edit self, crash: CrashPoint?, edit journal: Journal) -> Mes
       and @gate == Gate { gap: 0, order: :close }
   }
 
+  claim shows_change(old self, self, old journal, journal)
+  claim shows_exchange(@side, none, result, old journal, journal)
+
   var running = try @controller
   actions = running.tick(@gate.sensor())
   @controller = if crash is none { running } else { none }
@@ -69,6 +79,9 @@ pub fn Station.receive(
 ) -> Message? {
   // A grant is only acknowledged once it, or a later one, is on the disk.
   claim if result is some(reply) { reply is :ack(number) and number <= @saved.number }
+
+  claim shows_change(old self, self, old journal, journal)
+  claim shows_exchange(@side, message, result, old journal, journal)
 
   var running = @controller else {
     journal.push(:at(@side, :missed(message)))
@@ -90,6 +103,9 @@ fn carry_out(
   edit gate: Gate,
   edit journal: Journal,
 ) -> Message? {
+  // Each action that's done gets one entry, in order, even if it changes nothing.
+  claim journal == old journal + entries_for(side, completed(actions, crash), crash is not none)
+
   done = completed(actions, crash)
   if done.save is some(record) {
     saved = record
@@ -104,6 +120,15 @@ fn carry_out(
 
   if crash is not none { journal.push(:at(side, :crashed)) }
   done.send
+}
+
+spec fn entries_for(side: Side, done: Actions, has_crashed: Bool) -> [Entry] {
+  var entries: [Entry] = []
+  if done.save is some(record) { entries += [:at(side, :saved(record))] }
+  if done.send is some(message) { entries += [:at(side, :sent(message))] }
+  if done.drive is some(order) { entries += [:at(side, :ordered(order))] }
+  if has_crashed { entries += [:at(side, :crashed)] }
+  entries
 }
 
 fn completed(actions: Actions, crash: CrashPoint?) -> Actions {

@@ -42,7 +42,7 @@ pub spec fn is_opening(lock: Lock) -> Bool {
   is_opening_at(lock, :upper) or is_opening_at(lock, :lower)
 }
 
-spec fn is_opening_at(lock: Lock, side: Side) -> Bool {
+pub spec fn is_opening_at(lock: Lock, side: Side) -> Bool {
   station = lock.stations.at(side)
   has_opening_controller(station)
     and 0 < station.gate.gap < travel
