@@ -2,6 +2,7 @@
 // so that a mistake there isn't repeated here.
 import ./controller { Order }
 import ./journal { Entry }
+import ./proofs/replay { Picture, Sketch, after_entry }
 import ./sides { BySide }
 
 pub table Breach          | message: LogLine {
@@ -16,6 +17,21 @@ pub table Breach          | message: LogLine {
 data Seen { holds: Bool, highest_saved: Int = 0, gap: Int = 0, order: Order = :close }
 
 pub type Referee { sides: BySide<Seen> }
+  // It never lets a state pass in which both gates are open, or both sides hold authority.
+  claim @sides.upper.gap <= 0 or @sides.lower.gap <= 0
+  claim not (@sides.upper.holds and @sides.lower.holds)
+
+// Whether what it has seen agrees with this picture of the lock.
+pub spec fn Referee.sees(self, picture: Picture) -> Bool {
+  agrees(@sides.upper, picture.upper) and agrees(@sides.lower, picture.lower)
+}
+
+spec fn agrees(seen: Seen, sketch: Sketch) -> Bool {
+  seen.holds == (sketch.saved.standing == :holding)
+    and seen.highest_saved >= sketch.saved.number
+    and seen.gap == sketch.gate.gap
+    and seen.order == sketch.gate.order
+}
 
 pub fn Referee.new() -> Referee {
   Referee { sides: BySide { upper: Seen { holds: true }, lower: Seen { holds: false } } }
@@ -23,6 +39,11 @@ pub fn Referee.new() -> Referee {
 
 // Takes the journal's next entry, and fails if it breaks a rule.
 pub fn Referee.check(edit self, entry: Entry) {
+  // It overlooks no save, order or move.
+  claim every picture: Picture {
+    if succeeds and (old self).sees(picture) { @sees(after_entry(picture, entry)) }
+  }
+
   :at(side, event) = entry else return
   other = @sides.at(side.other())
   edit own = @sides.at(side)

@@ -2,6 +2,7 @@
 import ./faults { Faults, Scenario }
 import ./journal { Entry, Journal }
 import ./lock { Lock }
+import ./proofs/replay { Picture, picture_of, replayed }
 import ./recovery { recover }
 import ./referee { Breach, Referee }
 
@@ -34,14 +35,25 @@ pub fn run<E>(plan: Plan, edit totals: Totals, show: fn(Observation) fails E) fa
   var lock = Lock.new(), faults = Faults.new(plan.scenario, plan.seed), journal = Journal()
   var observer = Observer { seed: plan.seed }
   for done in 0..plan.faulty_ticks {
+    // What the referee has judged is the real lock, after every tick.
+    invariant journal.is_empty() and observer.referee.sees(picture_of(lock))
+
+    spec before = picture_of(lock)
     faults.run_tick(edit lock, done + 1, edit journal)
+    prove replayed(before, journal) == picture_of(lock)
     observer.read(journal, edit totals, show)
     journal.clear()
   }
 
+  spec at_calm = picture_of(lock)
   lock.release_all()
   recovery_ticks = recover(edit lock, plan.faulty_ticks, edit journal)
+  prove replayed(at_calm, journal) == picture_of(lock)
   observer.read(journal, edit totals, show)
+
+  // It has followed the recovery to its end, too.
+  prove observer.referee.sees(picture_of(lock))
+
   totals.handovers += lock.handovers()
   totals.longest_recovery = max(totals.longest_recovery, recovery_ticks)
 }
@@ -50,7 +62,15 @@ type Observer { seed: Int, tick: Int = 0, referee: Referee = Referee.new() }
 
 fn Observer.read<E>(edit self, entries: [Entry], edit totals: Totals, show: fn(Observation) fails E)
     fails E | RuleBroken {
-  for entry in entries {
+  claim every start: Picture {
+    if succeeds and (old self).referee.sees(start) { @referee.sees(replayed(start, entries)) }
+  }
+
+  for done, entry in entries {
+    invariant every start: Picture {
+      if (old self).referee.sees(start) { @referee.sees(replayed(start, entries[..done])) }
+    }
+
     if entry == :tick { @tick += 1 }
     is_old_grant = @referee.is_old_grant(entry)
     show(Observation { tick: @tick, entry, is_old_grant })
