@@ -1,7 +1,7 @@
 // The whole canal lock: two stations, and the network between them. Each method is one thing that
 // can happen, and a caller may choose them in any order, so the claims on Lock cover every run.
 import ./controller { Message, Record }
-import ./gate { travel }
+import ./gate { Gate, travel }
 import ./journal { Journal }
 import ./proofs/replay { is_journaled }
 import ./sides { BySide, Side }
@@ -33,6 +33,14 @@ pub type Lock { pub readonly stations: BySide<Station>, pub readonly in_flight: 
     packet.message.number() <= @stations.at(packet.to.other()).saved.number
   }
 
+  // While a grant that could still be accepted is on its way, both gates are shut and will stay so.
+  claim every packet in @in_flight {
+    if packet.message is :grant(number) and number > @stations.at(packet.to).saved.number {
+      @stations.upper.gate == Gate { gap: 0, order: :close }
+        and @stations.lower.gate == Gate { gap: 0, order: :close }
+    }
+  }
+
   claim @stations.upper.side == :upper and @stations.lower.side == :lower
 
 spec fn only_advances(before: Record, after: Record) -> Bool {
@@ -62,6 +70,11 @@ spec fn is_handed_to(lock: Lock, side: Side) -> Bool {
   lock.stations.at(side).saved.standing == :holding
     and lock.stations.at(side).gate.gap == travel
     and lock.stations.at(side.other()).saved.standing == :waiting
+}
+
+// It's 0 unless the station's controller is running and offering.
+spec fn ticks_to_repeat(station: Station) -> Int {
+  if station.controller is some(running) and running.phase is :offering(left) { left } else { 0 }
 }
 
 // Both gates are shut, the upper side has authority, and neither controller has started.
@@ -106,6 +119,16 @@ pub fn Lock.move_gate(edit self, side: Side, edit journal: Journal) {
 
 pub fn Lock.tick(edit self, side: Side, crash: CrashPoint?, edit journal: Journal) {
   claim is_journaled(old self, self, old journal, journal)
+
+  // While its disk has an offer, each tick of a running controller puts the grant on the network or
+  // brings that closer. That goes for one that has just restarted, too.
+  spec before = (old self).stations.at(side)
+  claim if before.saved.standing == :offering and before.is_running() and crash is none {
+    @stations.at(side).saved == before.saved
+      and (@in_flight
+          == old @in_flight + [Packet { to: side.other(), message: :grant(before.saved.number) }]
+        or 1 <= ticks_to_repeat(@stations.at(side)) < ticks_to_repeat(before) <= 4)
+  }
 
   sent = @stations.at(side).tick(crash, edit journal)
   if sent is some(message) { @in_flight.push(Packet { to: side.other(), message }) }

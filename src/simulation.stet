@@ -26,8 +26,10 @@ pub data Observation { tick: Int, entry: Entry, is_old_grant: Bool }
 
 pub data RuleBroken { seed: Int, tick: Int, breach: Breach }
 
-// Adds the run to `totals`, and passes each entry of its journal to `show`.
-pub fn run<E>(plan: Plan, edit totals: Totals, show: fn(Observation) fails E) fails E | RuleBroken {
+// Adds the run to `totals`, and passes each entry of its journal to `show`. It can't reach the
+// clock or any other source of chance, so its plan alone decides the run.
+pub fn run<E>(plan: Plan, edit totals: Totals, show: fn(Observation) fails E) fails E | RuleBroken
+    uses nothing {
   // A run never hides an earlier run's longer recovery, and never adds one of more than 13 ticks.
   claim old totals.longest_recovery <= totals.longest_recovery
   claim totals.longest_recovery <= max(old totals.longest_recovery, 13)
