@@ -34,11 +34,15 @@ pub fn run<E>(plan: Plan, edit totals: Totals, show: fn(Observation) fails E) fa
   claim old totals.longest_recovery <= totals.longest_recovery
   claim totals.longest_recovery <= max(old totals.longest_recovery, 13)
 
+  // A breach is reported under the seed that repeats it.
+  claim if fails RuleBroken(broken) { broken.seed == plan.seed }
+
   var lock = Lock.new(), faults = Faults.new(plan.scenario, plan.seed), journal = Journal()
   var observer = Observer { seed: plan.seed }
   for done in 0..plan.faulty_ticks {
     // What the referee has judged is the real lock, after every tick.
     invariant journal.is_empty() and observer.referee.sees(picture_of(lock))
+    invariant observer.seed == plan.seed
 
     spec before = picture_of(lock)
     faults.run_tick(edit lock, done + 1, edit journal)
@@ -64,6 +68,8 @@ type Observer { seed: Int, tick: Int = 0, referee: Referee = Referee.new() }
 
 fn Observer.read<E>(edit self, entries: [Entry], edit totals: Totals, show: fn(Observation) fails E)
     fails E | RuleBroken {
+  claim @seed == old @seed
+  claim if fails RuleBroken(broken) { broken.seed == @seed }
   claim every start: Picture {
     if succeeds and (old self).referee.sees(start) { @referee.sees(replayed(start, entries)) }
   }
