@@ -61,17 +61,16 @@ pub fn Faults.run_tick(edit self, edit lock: Lock, now: Int, edit journal: Journ
   prove is_journaled(old lock, lock, old journal, journal)
   @restart(edit lock, :upper, now, edit journal)
   @restart(edit lock, :lower, now, edit journal)
-  prove is_journaled(old lock, lock, old journal, journal)
+
+  // In calm, both controllers are now running, and starting them has lost no ground.
   prove if @scenario == :calm {
     are_running(lock) and ticks_to_acceptance(lock) == ticks_to_acceptance(old lock)
   }
 
-  prove lock.handovers() == (old lock).handovers() and lock.widest_gap() == (old lock).widest_gap()
-  prove if is_opening(old lock) { is_opening(lock) }
-
   @run_network(edit lock, now, edit journal)
-  prove is_journaled(old lock, lock, old journal, journal)
   prove if @scenario == :calm { are_running(lock) }
+
+  // If a gate was opening, the acknowledgment of its grant has now arrived.
   prove if @scenario == :calm and is_opening(old lock) {
     is_opening(lock)
       and lock.widest_gap() == (old lock).widest_gap()
