@@ -64,6 +64,20 @@ test "a storm's trace shows each fault, and --quiet leaves just its summary" wit
   })
 }
 
+test "messages that are delayed past the end of the faults don't come early" with scenarios {
+  with_tool(() => {
+    expect run_command("run --scenario slow --seed 1 --ticks 7").stdout.contains("""
+          4  upper  (incoming ack 1 is delayed until tick 21)
+          4  lower  gate is 2/3 open
+          5  lower  gate is fully open
+          6  upper  sends grant 1
+          7  lower  (incoming grant 1 is delayed until tick 25)
+          8  --- the faults stop ---
+          9  lower  orders its gate to close
+      """)
+  })
+}
+
 test "a sweep adds up its runs" with scenarios {
   stdout = """
     runs        3
