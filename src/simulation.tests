@@ -1,3 +1,5 @@
+import ./lock { Packet }
+
 fn totals_of(scenario: Scenario, seed: Int, faulty_ticks: Ticks) -> Totals {
   var totals = Totals {}
   run(Plan { scenario, seed, faulty_ticks }, edit totals, _ => {})
@@ -32,6 +34,37 @@ test "a storm brings a restarted controller a grant that it has used and given a
   })
 
   expect cases > 0 and totals.old_grants >= cases
+}
+
+// Follows each message through a run, as a reader of the trace would. It has to turn up in just the
+// tick that was named for it, or if none was, in the one after it was sent.
+fn check_timetable(plan: Plan) {
+  var totals = Totals {}, expected = List<Packet>()
+  run(plan, edit totals, seen => {
+    expect expected.all(packet => packet.due >= seen.tick)
+    :at(side, event) = seen.entry else return
+    if event is :received(message) | :missed(message) | :lost(message) | :delayed(message, _) {
+      packet = Packet { to: side, message, due: seen.tick }
+      expect expected.has(packet)
+      if expected.find(packet) is some(at) { _ = expected.remove(at) }
+    }
+
+    if event is :sent(message) {
+      expected.push(Packet { to: side.other(), message, due: seen.tick + 1 })
+    }
+
+    if event is :delayed(message, due) | :copied(message, due) {
+      expected.push(Packet { to: side, message, due })
+    }
+  })
+}
+
+test "every message turns up when it's due" (scenario: Scenario, seed: Int, faulty_ticks: u8) {
+  check_timetable(Plan { scenario, seed, faulty_ticks })
+}
+
+test "every message of a long run turns up when it's due" {
+  check_timetable(Plan { scenario: each(Scenario.all), seed: 1, faulty_ticks: 2000 })
 }
 
 test "a breach is reported with its seed and tick" {
