@@ -25,3 +25,5 @@
 - Every grant is acknowledged, even an old copy, since the first acknowledgment may have been lost.
 - A newer grant coming back counts as an acknowledgment of the one that was sent.
 - A message that reaches a controller that's down is lost.
+- A delayed message or a copy is held back until the tick that the trace names, even once the faults
+  have stopped. The run may end first. While they last, it can then be lost, delayed or copied again.

@@ -161,14 +161,6 @@ pub fn Lock.delay(edit self, at: Int, until: Int, edit journal: Journal) {
   journal.push(:at(packet.to, :delayed(packet.message, until)))
 }
 
-// Makes every packet that's held back due at once.
-pub fn Lock.release_all(edit self) {
-  // It changes nothing that the journal would have to show.
-  claim is_journaled(old self, self, [], [])
-
-  for edit packet in @in_flight { packet.due = 0 }
-}
-
 // Adds a copy of a packet, and holds the copy back.
 pub fn Lock.duplicate(edit self, at: Int, until: Int, edit journal: Journal) {
   require 0 <= at < @in_flight.size

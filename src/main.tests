@@ -52,10 +52,10 @@ test "a storm's trace shows each fault, and --quiet leaves just its summary" wit
 
     summary = """
       handovers   5
-      messages    23 sent, 6 lost, 6 delayed, 4 repeated
+      messages    20 sent, 6 lost, 6 delayed, 4 repeated
       crashes     2
-      old grants  6 refused
-      recovery    within 3 ticks of the faults stopping
+      old grants  3 refused
+      recovery    within 4 ticks of the faults stopping
       The two gates were never open together.
 
       """

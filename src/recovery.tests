@@ -41,32 +41,38 @@ test "a handover finishes even if every packet in flight is held back for good" 
   for _ in 0..2 { lock.tick(:upper, none, edit journal) }
   lock.delay(0, Int.max_value(), edit journal)
 
-  var released = copy lock
-  released.release_all()
-  expect recover(edit released, 2, edit journal) == 3
+  var on_time = copy lock
+  on_time.delay(0, 3, edit journal)
+  expect recover(edit on_time, 2, edit journal) == 3
   expect recover(edit lock, 2, edit journal) == 7
   expect lock.in_flight.map(packet => packet.due) == [Int.max_value()]
 }
 
 // A tick with no faults, written without Faults.
-fn plain_tick(edit lock: Lock, edit journal: Journal) {
+fn plain_tick(edit lock: Lock, now: Int, edit journal: Journal) {
   journal.push(:tick)
   for side in Side.all { lock.start(side, edit journal) }
-  count = lock.in_flight.size
-  for _ in 0..count { lock.deliver(0, none, edit journal) }
+  arrivals = lock.in_flight.filter(packet => packet.due <= now)
+  for packet in arrivals {
+    at = lock.in_flight.find(packet) else panic("a packet only leaves when it's delivered")
+    lock.deliver(at, none, edit journal)
+  }
+
   for side in Side.all {
     lock.move_gate(side, edit journal)
     lock.tick(side, none, edit journal)
   }
 }
 
-test "once the packets are released, recovery runs as plain ticks do" (steps: List<Step>, now: u8) {
+test "recovery runs as plain ticks do" (steps: List<Step>, now: u8) {
   var lock = Lock.new(), journal = Journal()
   for step in steps { take_step(edit lock, step, edit journal) }
 
   var plain_lock = copy lock, plain_journal = copy journal
-  lock.release_all()
   ticks = recover(edit lock, now, edit journal)
-  for _ in 0..ticks { plain_tick(edit plain_lock, edit plain_journal) }
+  for tick in 1..=ticks {
+    plain_tick(edit plain_lock, Int(now) + tick, edit plain_journal)
+  }
+
   expect journal == plain_journal and lock == plain_lock
 }

@@ -52,7 +52,6 @@ pub fn run<E>(plan: Plan, edit totals: Totals, show: fn(Observation) fails E) fa
   }
 
   spec at_calm = picture_of(lock)
-  lock.release_all()
   recovery_ticks = recover(edit lock, plan.faulty_ticks, edit journal)
   prove replayed(at_calm, journal) == picture_of(lock)
   observer.read(journal, edit totals, show)
