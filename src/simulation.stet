@@ -34,6 +34,14 @@ pub fn run<E>(plan: Plan, edit totals: Totals, show: fn(Observation) fails E) fa
   claim old totals.longest_recovery <= totals.longest_recovery
   claim totals.longest_recovery <= max(old totals.longest_recovery, 13)
 
+  // The faults are the plan's, they last just as long as it says, and a recovery always follows.
+  claim before Faults.run_tick(_, _, _, _) { Faults.new(plan.scenario, plan.seed) returned _ }
+  claim before recover(_, last_tick, _) {
+    last_tick == plan.faulty_ticks and Faults.run_tick.calls.size == plan.faulty_ticks
+  }
+
+  claim if succeeds { recover returned _ }
+
   // A breach is reported under the seed that repeats it.
   claim if fails RuleBroken(broken) { broken.seed == plan.seed }
 

@@ -36,6 +36,16 @@ test "a storm brings a restarted controller a grant that it has used and given a
   expect cases > 0 and totals.old_grants >= cases
 }
 
+test "a run shows the whole journal of its plan" (scenario: Scenario, seed: Int, faulty_ticks: u8) {
+  var faults = Faults.new(scenario, seed), lock = Lock.new(), journal = Journal()
+  for now in 1..=Int(faulty_ticks) { faults.run_tick(edit lock, now, edit journal) }
+  _ = recover(edit lock, faulty_ticks, edit journal)
+
+  var totals = Totals {}, shown = Journal()
+  run(Plan { scenario, seed, faulty_ticks }, edit totals, seen => shown.push(seen.entry))
+  expect shown == journal
+}
+
 // Follows each message through a run, as a reader of the trace would. It has to turn up in just the
 // tick that was named for it, or if none was, in the one after it was sent.
 fn check_timetable(plan: Plan) {
