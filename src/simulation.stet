@@ -81,6 +81,10 @@ fn Observer.read<E>(edit self, entries: [Entry], edit totals: Totals, show: fn(O
     if succeeds and (old self).referee.sees(start) { @referee.sees(replayed(start, entries)) }
   }
 
+  // The referee judges every entry, in order, and not just those that change its view.
+  claim before Referee.check(_, entry) { entries.get(Referee.check.calls.size) == entry }
+  claim if succeeds { Referee.check.calls.size == entries.size }
+
   for done, entry in entries {
     invariant every start: Picture {
       if (old self).referee.sees(start) { @referee.sees(replayed(start, entries[..done])) }

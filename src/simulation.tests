@@ -85,3 +85,12 @@ test "a breach is reported with its seed and tick" {
     _ => {},
   ) fails RuleBroken { seed: 7, tick: 2, breach: :moved_without_authority }
 }
+
+test "a grant that's sent too early is reported, though it moves no gate" {
+  var observer = Observer { seed: 7 }, totals = Totals {}
+  expect observer.read(
+    [:tick, :at(:upper, :sent(:grant(1)))],
+    edit totals,
+    _ => {},
+  ) fails RuleBroken { seed: 7, tick: 1, breach: :granted_too_early }
+}
