@@ -6,6 +6,7 @@ import ./lock { Lock, is_handed_over }
 import ./proofs/progress {
   are_running, has_delivered, is_opening, is_opening_at, ticks_to_acceptance,
 }
+import ./proofs/repeats { keeps_offering, leaves_offers }
 import ./proofs/replay { is_journaled }
 import ./sides { Side }
 import ./station { CrashPoint }
@@ -41,6 +42,9 @@ pub fn Faults.run_tick(edit self, edit lock: Lock, now: Int, edit journal: Journ
   claim is_journaled(old lock, lock, old journal, journal)
   claim ticks_in(journal) == ticks_in(old journal) + 1
 
+  // In every scenario, a running controller sends its grant again within 4 ticks.
+  claim keeps_offering(old lock, lock, :upper) and keeps_offering(old lock, lock, :lower)
+
   // A calm tick brings the next grant's acceptance closer, or sees it accepted.
   claim if @scenario == :calm {
     if lock.handovers() == (old lock).handovers() {
@@ -67,7 +71,9 @@ pub fn Faults.run_tick(edit self, edit lock: Lock, now: Int, edit journal: Journ
     are_running(lock) and ticks_to_acceptance(lock) == ticks_to_acceptance(old lock)
   }
 
+  prove leaves_offers(old lock, lock)
   @run_network(edit lock, now, edit journal)
+  prove leaves_offers(old lock, lock)
   prove if @scenario == :calm { are_running(lock) }
 
   // If a gate was opening, the acknowledgment of its grant has now arrived.
@@ -78,8 +84,13 @@ pub fn Faults.run_tick(edit self, edit lock: Lock, now: Int, edit journal: Journ
         or lock.stations.lower.saved.standing == :waiting)
   }
 
+  spec at_work = lock
   @work(edit lock, :upper, edit journal)
+  prove keeps_offering(old lock, lock, :upper)
   @work(edit lock, :lower, edit journal)
+  prove keeps_offering(old lock, lock, :upper)
+  prove keeps_offering(at_work, lock, :lower)
+  prove keeps_offering(old lock, lock, :lower)
 }
 
 fn Faults.restart(edit self, edit lock: Lock, side: Side, now: Int, edit journal: Journal) {
@@ -97,6 +108,9 @@ fn Faults.work(edit self, edit lock: Lock, side: Side, edit journal: Journal) {
   claim lock.stations.at(side.other()) == (old lock).stations.at(side.other())
   claim lock.handovers() == (old lock).handovers()
   claim every packet in (old lock).in_flight { lock.in_flight.has(packet) }
+
+  // No fault short of a crash keeps the controller from its tick.
+  claim keeps_offering(old lock, lock, side)
 
   // In calm, a gate that's opening moves a step.
   claim if old @scenario == :calm and is_opening_at(old lock, side) {
@@ -117,6 +131,7 @@ fn Faults.run_network(edit self, edit lock: Lock, now: Int, edit journal: Journa
   claim is_journaled(old lock, lock, old journal, journal)
   claim ticks_in(journal) == ticks_in(old journal)
   claim if is_calm { has_delivered(old lock, lock, packets, now, lock.in_flight) }
+  claim leaves_offers(old lock, lock)
 
   count = lock.in_flight.size
   var at = 0  // The packets before this one stay in flight.
@@ -126,6 +141,7 @@ fn Faults.run_network(edit self, edit lock: Lock, now: Int, edit journal: Journa
     invariant @scenario == old @scenario
     invariant is_journaled(old lock, lock, old journal, journal)
     invariant ticks_in(journal) == ticks_in(old journal)
+    invariant leaves_offers(old lock, lock)
     invariant 0 <= at and end <= lock.in_flight.size
     invariant if is_calm {
       lock.in_flight[at..end] == packets[done..]

@@ -73,7 +73,7 @@ spec fn is_handed_to(lock: Lock, side: Side) -> Bool {
 }
 
 // It's 0 unless the station's controller is running and offering.
-spec fn ticks_to_repeat(station: Station) -> Int {
+pub spec fn ticks_to_repeat(station: Station) -> Int {
   if station.controller is some(running) and running.phase is :offering(left) { left } else { 0 }
 }
 

@@ -1,0 +1,33 @@
+// What it means for a grant to be repeated, whatever the faults.
+import ../lock { Lock, Packet, ticks_to_repeat }
+import ../sides { Side }
+import ../station { Station }
+
+// If the side had an offer on its disk, and is running with it still there, then its grant is on
+// the network and not held back, or else the next repeat has come closer.
+pub spec fn keeps_offering(before: Lock, after: Lock, side: Side) -> Bool {
+  opaque
+  was = before.stations.at(side)
+  now = after.stations.at(side)
+  if was.saved.standing != :offering or now.saved != was.saved or not now.is_running() {
+    return true
+  }
+
+  after.in_flight.has(Packet { to: side.other(), message: :grant(was.saved.number) })
+    or 1 <= ticks_to_repeat(now) < ticks_to_repeat(was) <= 4
+}
+
+// An offer's countdown is where it was, or where a start puts it, unless the offer has ended for
+// good or its controller is down.
+pub spec fn leaves_offers(before: Lock, after: Lock) -> Bool {
+  opaque
+  leaves_offer(before.stations.upper, after.stations.upper)
+    and leaves_offer(before.stations.lower, after.stations.lower)
+}
+
+spec fn leaves_offer(was: Station, now: Station) -> Bool {
+  was.saved.standing != :offering
+    or now.saved.number > was.saved.number
+    or (now.saved.number == was.saved.number and now.saved.standing == :waiting)
+    or (now.saved == was.saved and ticks_to_repeat(now) <= max(ticks_to_repeat(was), 1))
+}
