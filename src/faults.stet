@@ -84,11 +84,12 @@ pub fn Faults.run_tick(edit self, edit lock: Lock, now: Int, edit journal: Journ
         or lock.stations.lower.saved.standing == :waiting)
   }
 
+  // Nothing so far has put off a repeat, and each side's work sends its grant or brings that
+  // closer.
   spec at_work = lock
   @work(edit lock, :upper, edit journal)
   prove keeps_offering(old lock, lock, :upper)
   @work(edit lock, :lower, edit journal)
-  prove keeps_offering(old lock, lock, :upper)
   prove keeps_offering(at_work, lock, :lower)
   prove keeps_offering(old lock, lock, :lower)
 }

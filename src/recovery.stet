@@ -25,8 +25,6 @@ pub fn recover(edit lock: Lock, last_tick: Int, edit journal: Journal) -> Int {
   before = lock.handovers()
   var calm = Faults.new(:calm, 0), ticks = 0  // No seed makes a difference to it.
   while lock.handovers() == before {
-    invariant is_journaled(old lock, lock, old journal, journal)
-    invariant lock.handovers() == before or lock.handovers() == before + 1
     invariant if lock.handovers() == before {
       ticks + ticks_to_acceptance(lock) <= 11
     } else {
@@ -40,7 +38,6 @@ pub fn recover(edit lock: Lock, last_tick: Int, edit journal: Journal) -> Int {
   }
 
   while lock.widest_gap() < travel {
-    invariant calm.scenario == :calm
     invariant lock.handovers() == before + 1 and ticks <= 10 + lock.widest_gap()
     invariant is_opening(lock) or is_handed_over(lock)
     decreases travel - lock.widest_gap()

@@ -42,7 +42,8 @@ pub fn run<E>(plan: Plan, edit totals: Totals, show: fn(Observation) fails E) fa
 
   claim if succeeds { recover returned _ }
 
-  // A breach is reported under the seed that repeats it.
+  // A breach ends the run, and is reported under the seed that repeats it.
+  claim if succeeds { Referee.check never failed _ }
   claim if fails RuleBroken(broken) { broken.seed == plan.seed }
 
   var lock = Lock.new(), faults = Faults.new(plan.scenario, plan.seed), journal = Journal()
@@ -50,7 +51,6 @@ pub fn run<E>(plan: Plan, edit totals: Totals, show: fn(Observation) fails E) fa
   for done in 0..plan.faulty_ticks {
     // What the referee has judged is the real lock, after every tick.
     invariant journal.is_empty() and observer.referee.sees(picture_of(lock))
-    invariant observer.seed == plan.seed
 
     spec before = picture_of(lock)
     faults.run_tick(edit lock, done + 1, edit journal)
@@ -59,9 +59,7 @@ pub fn run<E>(plan: Plan, edit totals: Totals, show: fn(Observation) fails E) fa
     journal.clear()
   }
 
-  spec at_calm = picture_of(lock)
   recovery_ticks = recover(edit lock, plan.faulty_ticks, edit journal)
-  prove replayed(at_calm, journal) == picture_of(lock)
   observer.read(journal, edit totals, show)
 
   // It has followed the recovery to its end, too.
@@ -83,9 +81,12 @@ fn Observer.read<E>(edit self, entries: [Entry], edit totals: Totals, show: fn(O
 
   // The referee judges every entry, in order, and not just those that change its view.
   claim before Referee.check(_, entry) { entries.get(Referee.check.calls.size) == entry }
-  claim if succeeds { Referee.check.calls.size == entries.size }
+  claim if succeeds {
+    Referee.check.calls.size == entries.size and Referee.check never failed _
+  }
 
   for done, entry in entries {
+    // The referee's view follows the replay, entry by entry.
     invariant every start: Picture {
       if (old self).referee.sees(start) { @referee.sees(replayed(start, entries[..done])) }
     }
