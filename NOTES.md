@@ -1,16 +1,11 @@
 # Notes
 
 ## Open questions
-- **When does a holder hand over?** SPEC.md doesn't say. Here the controllers take turns: each opens
-  its gate, leaves it open for a while, and hands over. Boats and water levels aren't modeled.
-- **When has a handover finished?** Here, when the grant has been accepted and acknowledged, and the
-  new holder's gate is fully open.
-- **Should a holder that restarts get its turn again?** Here it doesn't: it closes its gate and
-  hands over. So a handover whose new holder crashes may never open that holder's gate fully, and
-  it's the next one that finishes. `run --scenario crashes --seed 1 --ticks 3` shows that. The
-  holder could instead open its gate again, but one that kept crashing would then hold up the other.
-- **Can hardware lie?** Here it can't. A save is whole or absent and is never lost, a sensor reads
-  true, and the network never alters or invents a message.
+- **Can the order of a script's lines change the order of a tick's events?** The ticket says that
+  lines for the same tick and side act in the order written, and also that events come in `run`'s
+  order. Here `run`'s order wins: starts, then messages as the network holds them, then each side's
+  gate and step. The written order decides among the lines that wait for the same start, step or
+  message. So a `start` below a `crash` for the same tick still comes first.
 
 ## Rules that must always hold
 1. The two gates are never open together, not even by a crack.
@@ -20,11 +15,23 @@
 5. A grant is repeated until it's acknowledged, even after a restart.
 6. Once the faults stop, the handover of the next grant to be accepted finishes.
 7. The same scenario, seed and number of ticks always give the same run.
+8. Playing a recording prints exactly what its run printed, with no line unmet.
+9. No script opens both gates, restores authority that was given away, delivers a message that was
+   never sent, or makes recovery take over 13 ticks.
+10. Every fault in a played run comes from a line, and every line acts or is reported unmet, barring
+    an idle `jam` or `cut`.
 
 ## Other rules
+- The controllers take turns: each opens its gate, leaves it open for a while, and hands over. Boats
+  and water levels aren't modeled.
+- A handover has finished when the grant has been accepted and acknowledged, and the new holder's
+  gate is fully open.
+- Hardware doesn't lie. A save is whole or absent and is never lost, a sensor reads true, and the
+  network never alters or invents a message.
 - The upper controller starts with authority, under number 0, and both gates start shut.
 - A holder that restarts can't know what its gate was doing, so it ends its turn: it closes the gate
-  and hands over. That includes the upper controller's first start.
+  and hands over. That includes the upper controller's first start. So a handover whose new holder
+  crashes may never open that holder's gate fully, and it's the next one that finishes.
 - A gate's motor keeps following its last order while its controller is down.
 - Every grant is acknowledged, even an old copy, since the first acknowledgment may have been lost.
 - A newer grant coming back counts as an acknowledgment of the one that was sent.
@@ -34,3 +41,12 @@
   delayed or copied again.
 - The summary counts a handover once its grant is accepted. It counts every delay and every copy,
   so those can outnumber the messages sent. A jam has no line in the trace, and no count.
+- A script's numbers are plain digits that fit in a signed 64-bit integer, its words are in lower
+  case, and its white space is ASCII's. A comment may hold any bytes, and needs no space before it.
+- A script with nothing but comments and blank lines is empty. A second `ticks` line is malformed.
+- A range such as `5-5` is still a range, so it's only for `jam` and `cut`.
+- A message line without a crash is met even if its controller is down. One that names a message
+  that can't exist, such as `grant 0`, is unmet, and not malformed.
+- `record` leaves out a jam of a gate that had nowhere to go, a crash of a controller that was down,
+  and the starts at tick 1 and after the faults stop. It keeps a `lose`, `delay` or `copy` at a
+  controller that's down, since the trace shows those.
