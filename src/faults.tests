@@ -1,5 +1,6 @@
 import ./controller { Sensor }
-import ./journal { Entry, Event }
+import ./journal { Entry, Event, Journal }
+import ./lock { Lock }
 import ./recovery { recover }
 
 fn history(scenario: Scenario, seed: Int, ticks: Int) -> (Lock, Journal) {

@@ -6,6 +6,7 @@ import ./journal { Journal, ticks_in }
 import ./lock { Lock, is_handed_over }
 import ./proofs/progress { is_opening, ticks_to_acceptance }
 import ./proofs/replay { is_journaled }
+import ./tick { FaultSource }
 
 // Runs the calm scenario from the tick after `last_tick` until one more handover has finished, and
 // returns how many ticks that took. Packets that are held back stay so until they're due.

@@ -5,6 +5,7 @@ import ./lock { Lock }
 import ./proofs/replay { Picture, picture_of, replayed }
 import ./recovery { recover }
 import ./referee { Breach, Referee }
+import ./tick { FaultSource }
 
 pub type Ticks = Int where it >= 0, "can't be negative"
 
@@ -35,9 +36,9 @@ pub fn run<E>(plan: Plan, edit totals: Totals, show: fn(Observation) fails E) fa
   claim totals.longest_recovery <= max(old totals.longest_recovery, 13)
 
   // The faults are the plan's, they last just as long as it says, and a recovery always follows.
-  claim before Faults.run_tick(_, _, _, _) { Faults.new(plan.scenario, plan.seed) returned _ }
+  claim before FaultSource.run_tick(_, _, _, _) { Faults.new(plan.scenario, plan.seed) returned _ }
   claim before recover(_, last_tick, _) {
-    last_tick == plan.faulty_ticks and Faults.run_tick.calls.size == plan.faulty_ticks
+    last_tick == plan.faulty_ticks and FaultSource.run_tick.calls.size == plan.faulty_ticks
   }
 
   claim if succeeds { recover returned _ }

@@ -1,0 +1,181 @@
+// The order of events in a tick, whatever chooses its faults. It acts only through Lock's methods,
+// so it can't evade their claims.
+import ./controller { Message, next_number }
+import ./faults { latest_tick }
+import ./journal { Journal, ticks_in }
+import ./lock { Lock, is_handed_over }
+import ./proofs/progress {
+  are_running, has_delivered, is_opening, is_opening_at, ticks_to_acceptance,
+}
+import ./proofs/repeats { keeps_offering, leaves_offers }
+import ./proofs/replay { is_journaled }
+import ./sides { Side }
+import ./station { CrashPoint, Station }
+
+// What becomes of a message that's due.
+pub type Fate =
+  | lose
+  | delay(until: Int)
+  | arrive(again_at: Int?, crash: CrashPoint?)  // A copy is due at `again_at`.
+
+pub const pass: Fate = :arrive(none, none)
+
+// Chooses a run's faults. It's asked about each thing just before that happens in tick `now`, and
+// is shown the station where it would.
+pub trait FaultSource {
+  // Whether it's sure to start each controller, and to choose no fault.
+  spec is_calm(self) -> Bool { false }
+
+  starts(edit self, now: Int, station: Station) -> Bool
+    claim @is_calm() == (old self).is_calm()
+    claim if @is_calm() { result }
+
+  fate(edit self, now: Int, station: Station, message: Message) -> Fate
+    require now <= latest_tick
+    claim @is_calm() == (old self).is_calm()
+    claim if @is_calm() { result == pass }
+
+  jams(edit self, now: Int, station: Station) -> Bool
+    claim @is_calm() == (old self).is_calm()
+    claim if @is_calm() { not result }
+
+  // Where the controller's own step is cut short, if it is.
+  crash(edit self, now: Int, station: Station) -> CrashPoint?
+    claim @is_calm() == (old self).is_calm()
+    claim if @is_calm() { result is none }
+}
+
+// Runs tick number `now`, counting from 1.
+pub fn FaultSource.run_tick(edit self, edit lock: Lock, now: Int, edit journal: Journal) {
+  require 1 <= now <= latest_tick
+  claim never panics except [next_number]
+  claim @is_calm() == (old self).is_calm()
+  claim is_journaled(old lock, lock, old journal, journal)
+  claim ticks_in(journal) == ticks_in(old journal) + 1
+
+  // In every scenario, a running controller sends its grant again within 4 ticks.
+  claim keeps_offering(old lock, lock, :upper) and keeps_offering(old lock, lock, :lower)
+
+  // A calm tick brings the next grant's acceptance closer, or sees it accepted.
+  claim if @is_calm() {
+    if lock.handovers() == (old lock).handovers() {
+      ticks_to_acceptance(lock) < ticks_to_acceptance(old lock)
+    } else {
+      lock.handovers() == (old lock).handovers() + 1 and is_opening(lock)
+    }
+  }
+
+  // After that, each one opens the new holder's gate further, until the handover has finished.
+  claim if @is_calm() and is_opening(old lock) {
+    lock.handovers() == (old lock).handovers()
+      and lock.widest_gap() == (old lock).widest_gap() + 1
+      and (is_opening(lock) or is_handed_over(lock))
+  }
+
+  journal.push(:tick)
+  prove is_journaled(old lock, lock, old journal, journal)
+  @restart(edit lock, :upper, now, edit journal)
+  @restart(edit lock, :lower, now, edit journal)
+
+  // In calm, both controllers are now running, and starting them has lost no ground.
+  prove if @is_calm() {
+    are_running(lock) and ticks_to_acceptance(lock) == ticks_to_acceptance(old lock)
+  }
+
+  prove leaves_offers(old lock, lock)
+  @run_network(edit lock, now, edit journal)
+  prove leaves_offers(old lock, lock)
+  prove if @is_calm() { are_running(lock) }
+
+  // If a gate was opening, the acknowledgment of its grant has now arrived.
+  prove if @is_calm() and is_opening(old lock) {
+    is_opening(lock)
+      and lock.widest_gap() == (old lock).widest_gap()
+      and (lock.stations.upper.saved.standing == :waiting
+        or lock.stations.lower.saved.standing == :waiting)
+  }
+
+  // Nothing so far has put off a repeat, and each side's work sends its grant or brings that
+  // closer.
+  spec at_work = lock
+  @work(edit lock, :upper, now, edit journal)
+  prove keeps_offering(old lock, lock, :upper)
+  @work(edit lock, :lower, now, edit journal)
+  prove keeps_offering(at_work, lock, :lower)
+  prove keeps_offering(old lock, lock, :lower)
+}
+
+fn FaultSource.restart(edit self, edit lock: Lock, side: Side, now: Int, edit journal: Journal) {
+  claim is_journaled(old lock, lock, old journal, journal)
+  claim ticks_in(journal) == ticks_in(old journal)
+
+  if now == 1 or @starts(now, lock.stations.at(side)) { lock.start(side, edit journal) }
+}
+
+fn FaultSource.work(edit self, edit lock: Lock, side: Side, now: Int, edit journal: Journal) {
+  claim is_journaled(old lock, lock, old journal, journal)
+  claim ticks_in(journal) == ticks_in(old journal)
+
+  // It leaves the other side and the packets in flight alone.
+  claim lock.stations.at(side.other()) == (old lock).stations.at(side.other())
+  claim lock.handovers() == (old lock).handovers()
+  claim every packet in (old lock).in_flight { lock.in_flight.has(packet) }
+
+  // No fault short of a crash keeps the controller from its tick.
+  claim keeps_offering(old lock, lock, side)
+
+  // In calm, a gate that's opening moves a step.
+  claim if (old self).is_calm() and is_opening_at(old lock, side) {
+    lock.stations.at(side).gate.gap == (old lock).stations.at(side).gate.gap + 1
+  }
+
+  if not @jams(now, lock.stations.at(side)) { lock.move_gate(side, edit journal) }
+  lock.tick(side, @crash(now, lock.stations.at(side)), edit journal)
+}
+
+// Decides the fate of each packet that's due. Replies and copies wait for a later tick.
+fn FaultSource.run_network(edit self, edit lock: Lock, now: Int, edit journal: Journal) {
+  spec packets = (old lock).in_flight
+  spec is_calm = (old self).is_calm() and are_running(old lock)
+  require now <= latest_tick
+  claim never panics
+  claim @is_calm() == (old self).is_calm()
+  claim is_journaled(old lock, lock, old journal, journal)
+  claim ticks_in(journal) == ticks_in(old journal)
+  claim if is_calm { has_delivered(old lock, lock, packets, now, lock.in_flight) }
+  claim leaves_offers(old lock, lock)
+
+  count = lock.in_flight.size
+  var at = 0  // The packets before this one stay in flight.
+  for done in 0..count {
+    spec end = at + count - done  // Replies and copies start here.
+
+    invariant @is_calm() == (old self).is_calm()
+    invariant is_journaled(old lock, lock, old journal, journal)
+    invariant ticks_in(journal) == ticks_in(old journal)
+    invariant leaves_offers(old lock, lock)
+    invariant 0 <= at and end <= lock.in_flight.size
+    invariant if is_calm {
+      lock.in_flight[at..end] == packets[done..]
+        and has_delivered(old lock, lock, packets[..done], now, lock.in_flight[end..])
+    }
+
+    packet = lock.in_flight[at]
+    if packet.due > now {
+      at += 1
+      continue
+    }
+
+    match @fate(now, lock.stations.at(packet.to), packet.message) {
+      :lose => lock.lose(at, edit journal)
+      :delay(until) => {
+        lock.delay(at, until, edit journal)
+        at += 1
+      }
+      :arrive(again_at, crash) => {
+        if again_at is some(until) { lock.duplicate(at, until, edit journal) }
+        lock.deliver(at, crash, edit journal)
+      }
+    }
+  }
+}
