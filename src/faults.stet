@@ -21,6 +21,9 @@ pub table Scenario | lose: Int | delay: Int | repeat: Int | crash: Int | restart
 const longest_delay = 40  // In ticks. It's several turns, so that a copy can arrive long outdated.
 pub const latest_tick = Int.max_value() - longest_delay  // After it, a delay could overflow.
 
+// A seed draws from just these. Another would change the run that each seed gives.
+const crash_points: List<CrashPoint> = [:before_save, :before_send, :before_drive]
+
 pub type Faults { pub readonly scenario: Scenario, rng: random.Rng }
 
 pub fn Faults.new(scenario: Scenario, seed: Int) -> Faults {
@@ -52,5 +55,5 @@ fn Faults.happens(edit self, percent: Int) -> Bool {
 fn Faults.later_than(edit self, now: Int) -> Int { now + @rng.between(1, longest_delay) }
 
 fn Faults.crash_point(edit self) -> CrashPoint? {
-  if @happens(@scenario.crash) { @rng.choice(CrashPoint.all) } else { none }
+  if @happens(@scenario.crash) { @rng.choice(crash_points) } else { none }
 }

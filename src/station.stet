@@ -5,8 +5,8 @@ import ./journal { Entry, Journal }
 import ./proofs/replay { shows_change, shows_exchange }
 import ./sides { Side }
 
-// Where a crash interrupts a controller's actions. For one that comes after them all, use `crash`.
-pub type CrashPoint = before_save | before_send | before_drive
+// Where a crash comes among a controller's actions.
+pub type CrashPoint = before_save | before_send | before_drive | after_all
 
 pub type Station {
   pub readonly side: Side,
@@ -137,5 +137,6 @@ fn completed(actions: Actions, crash: CrashPoint?) -> Actions {
     :before_save => Actions {}
     :before_send => Actions { save: actions.save }
     :before_drive => Actions { save: actions.save, send: actions.send }
+    :after_all => actions
   }
 }

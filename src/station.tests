@@ -19,6 +19,14 @@ test "a crash keeps just the actions that came before it" {
   expect station.saved == saved and station.gate == Gate {} and not station.is_running()
 }
 
+test "a crash after all the actions keeps them all" {
+  var journal = Journal()
+  var station = started(waiting, edit journal)
+  expect station.receive(:grant(1), :after_all, edit journal) == Message.ack(1)
+  expect station.saved == holding and station.gate.order == :open and not station.is_running()
+  expect journal.last_items(2) == [:at(:lower, :ordered(:open)), :at(:lower, :crashed)]
+}
+
 test "a controller that's down misses messages and ticks" {
   var journal = Journal()
   var station = Station.new(:lower, waiting)
