@@ -42,7 +42,7 @@
 - The summary counts a handover once its grant is accepted. It counts every delay and every copy,
   so those can outnumber the messages sent. A jam has no line in the trace, and no count.
 - A script's numbers are plain digits that fit in a signed 64-bit integer, its words are in lower
-  case, and its white space is ASCII's. A comment may hold any bytes, and needs no space before it.
+  case, and its white space is Unicode's. A comment may hold any bytes, and needs no space before it.
 - A script with nothing but comments and blank lines is empty. A second `ticks` line is malformed.
 - A range such as `5-5` is still a range, so it's only for `jam` and `cut`.
 - A message line without a crash is met even if its controller is down. One that names a message

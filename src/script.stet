@@ -1,0 +1,118 @@
+// A script of faults, and how it's read from text.
+import unicode
+import ./controller { Message }
+import ./sides { Side }
+import ./station { CrashPoint }
+import ./tick { Fate, pass }
+
+pub type Fault =
+  | jam(last_tick: Int)
+  | cut(last_tick: Int)
+  | crash(CrashPoint)
+  | start
+  | message(Message, Fate)
+
+// What one line asks for. A jam or a cut lasts from `tick` to its own last tick.
+pub data Cue { tick: Int, side: Side, fault: Fault }
+
+pub data Line { number: Int, cue: Cue }
+
+pub data Script { ticks: Int, lines: List<Line> }  // The lines are in the order written.
+
+pub table Problem | message: LogLine {
+  no_ticks        | "expected `ticks N` first"
+  bad_tick        | "expected a tick from 1 to the script's last"
+  backward_range  | "the range runs backward"
+  stray_range     | "only jam and cut take a range of ticks"
+  bad_side        | "expected upper or lower"
+  bad_fault       | "expected jam, cut, crash [POINT], start, or grant or ack with a number"
+  bad_fate        | "expected pass, lose, delay T, copy T, crash [POINT] or copy T crash [POINT]"
+  bad_point       | "expected before-save, before-send, before-drive or nothing after crash"
+  not_later       | "expected a later tick after delay or copy"
+}
+
+pub type Malformed = empty | bad_line(number: Int, Problem)
+
+const byte_order_mark = "\u{feff}"  // Some editors begin a file with it.
+
+// Takes bytes, since a comment needn't be UTF-8.
+pub fn parse(text: [u8]) -> Script {
+  var ticks: Int? = none, lines = List<Line>(), number = 0
+  for line in (text.strip_prefix(byte_order_mark) else text).split('\n') {
+    number += 1
+    code = line.cut('#').0.utf8_lossy()
+    words = unicode.words(code)
+    if words.is_empty() { continue }
+    {
+      match ticks {
+        none => ticks = parse_ticks(words)
+        some(last) => lines.push(Line { number, cue: parse_cue(words, last) })
+      }
+    } catch problem {
+      fail Malformed.bad_line(number, problem)
+    }
+  }
+
+  Script { ticks: ticks else fail Malformed.empty, lines }
+}
+
+fn parse_ticks(words: [Str]) -> Int {
+  ["ticks", count] = words else fail Problem.no_ticks
+  count.parse_digits(10) else fail Problem.no_ticks
+}
+
+fn parse_cue(words: [Str], ticks: Int) -> Cue {
+  (from, to) = words[0].cut('-')
+  tick = parse_tick(from, ticks)
+  last_tick = parse_tick(to else from, ticks)
+  if last_tick < tick { fail Problem.backward_range }
+
+  side = Side.from_name(words.get(1) else fail Problem.bad_side) else fail Problem.bad_side
+  fault: Fault = match words[2..] {
+    ["jam"] => :jam(last_tick)
+    ["cut"] => :cut(last_tick)
+    ["start"] => :start
+    ["crash", ..] => :crash(parse_point(words[3..]))
+    ["grant", number, ..] => :message(:grant(parse_number(number)), parse_fate(words[4..], tick))
+    ["ack", number, ..] => :message(:ack(parse_number(number)), parse_fate(words[4..], tick))
+    else => fail Problem.bad_fault
+  }
+
+  if to is not none and fault is not (:jam(_) | :cut(_)) { fail Problem.stray_range }
+  Cue { tick, side, fault }
+}
+
+fn parse_tick(word: Str, ticks: Int) -> Int {
+  if word.parse_digits(10) is some(tick) and 1 <= tick <= ticks { return tick }
+  fail Problem.bad_tick
+}
+
+fn parse_number(word: Str) -> Int { word.parse_digits(10) else fail Problem.bad_fault }
+
+fn parse_fate(words: [Str], now: Int) -> Fate {
+  match words {
+    ["pass"] => pass
+    ["lose"] => :lose
+    ["delay", until] => :delay(parse_later(until, now))
+    ["copy", until] => :arrive(parse_later(until, now), none)
+    ["crash", ..] => :arrive(none, parse_point(words[1..]))
+    ["copy", until, "crash", ..] => :arrive(parse_later(until, now), parse_point(words[3..]))
+    else => fail Problem.bad_fate
+  }
+}
+
+fn parse_later(word: Str, now: Int) -> Int {
+  if word.parse_digits(10) is some(tick) and tick > now { return tick }
+  fail Problem.not_later
+}
+
+// Takes the words that follow `crash`.
+fn parse_point(words: [Str]) -> CrashPoint {
+  match words {
+    ["before-save"] => :before_save
+    ["before-send"] => :before_send
+    ["before-drive"] => :before_drive
+    [] => :after_all
+    else => fail Problem.bad_point
+  }
+}
