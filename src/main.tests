@@ -1,5 +1,5 @@
 // These tests run the real main on a simulated machine.
-import server/scenarios { CommandResult, run_command }
+import server/scenarios { CommandResult, run_command, write_file }
 
 fn with_tool(scene: fn()) { scenarios.run(main, autostart: false, scene) }
 
@@ -150,5 +150,314 @@ test "a breach is reported as a plain sentence, and exits with 1" with scenarios
   scenarios.run(main_with_breach, autostart: false, () => {
     expect run_command("")
       == CommandResult { exit_code: 1, stderr: "chamber: seed 7, tick 20: both gates are open\n" }
+  })
+}
+
+fn play_file(text: Str, flags: Str = "") -> CommandResult {
+  write_file("faults.txt", "{text}\n")
+  run_command("play faults.txt {flags}")
+}
+
+test "a script brings an old grant to a controller that gave it away" with scenarios {
+  text = """
+    # An old grant reaches a controller that gave authority away and then restarted.
+    ticks 16
+    3 lower grant 1 copy 15
+    12 lower crash before-send   # it has saved, and grant 2 hasn't left
+    15 lower start
+    """
+  stdout = """
+        1  upper  starts from its record: holding 0
+        1  lower  starts from its record: waiting 0
+        1  upper  orders its gate to close
+        2  upper  saves its record: offering 1
+        2  upper  sends grant 1
+        3  lower  (incoming grant 1 will come again at tick 15)
+        3  lower  receives grant 1
+        3  lower  saves its record: holding 1
+        3  lower  sends ack 1
+        3  lower  orders its gate to open
+        3  lower  gate is 1/3 open
+        4  upper  receives ack 1
+        4  upper  saves its record: waiting 1
+        4  lower  gate is 2/3 open
+        5  lower  gate is fully open
+        9  lower  orders its gate to close
+       10  lower  gate is 2/3 open
+       11  lower  gate is 1/3 open
+       12  lower  gate is shut
+       12  lower  saves its record: offering 2
+       12  lower  CRASHES
+       15  lower  starts from its record: offering 2
+       15  lower  receives grant 1, an old copy
+       15  lower  sends ack 1
+       15  lower  sends grant 2
+       16  upper  receives ack 1
+       16  upper  receives grant 2
+       16  upper  saves its record: holding 2
+       16  upper  sends ack 2
+       16  upper  orders its gate to open
+       16  upper  gate is 1/3 open
+       17  --- the faults stop ---
+       17  lower  receives ack 2
+       17  lower  saves its record: waiting 2
+       17  upper  gate is 2/3 open
+       18  upper  gate is fully open
+       22  upper  orders its gate to close
+       23  upper  gate is 2/3 open
+       24  upper  gate is 1/3 open
+       25  upper  gate is shut
+       25  upper  saves its record: offering 3
+       25  upper  sends grant 3
+       26  lower  receives grant 3
+       26  lower  saves its record: holding 3
+       26  lower  sends ack 3
+       26  lower  orders its gate to open
+       26  lower  gate is 1/3 open
+       27  upper  receives ack 3
+       27  upper  saves its record: waiting 3
+       27  lower  gate is 2/3 open
+       28  lower  gate is fully open
+
+    handovers   3
+    messages    7 sent, 0 lost, 0 delayed, 1 repeated
+    crashes     1
+    old grants  1 refused
+    recovery    within 12 ticks of the faults stopping
+    The two gates were never open together.
+
+    """
+  with_tool(() => expect play_file(text) == CommandResult { stdout })
+}
+
+test "a script comes from standard input, with its lines in any order" with scenarios {
+  text = """
+    ticks 9
+    7 lower grant 1 crash
+    3 lower grant 1 crash before-save
+    5 lower start
+    8-9 upper cut
+    8-9 lower jam
+    9 lower jam
+    """
+  stdout = """
+        1  upper  starts from its record: holding 0
+        1  lower  starts from its record: waiting 0
+        1  upper  orders its gate to close
+        2  upper  saves its record: offering 1
+        2  upper  sends grant 1
+        3  lower  receives grant 1
+        3  lower  CRASHES
+        5  lower  starts from its record: waiting 0
+        6  upper  sends grant 1
+        7  lower  receives grant 1
+        7  lower  saves its record: holding 1
+        7  lower  sends ack 1
+        7  lower  orders its gate to open
+        7  lower  CRASHES
+        7  lower  gate is 1/3 open
+        8  upper  (incoming ack 1 is lost)
+       10  --- the faults stop ---
+       10  lower  starts from its record: holding 1
+       10  upper  sends grant 1
+       10  lower  gate is 2/3 open
+       10  lower  orders its gate to close
+       11  lower  receives grant 1, an old copy
+       11  lower  sends ack 1
+       11  lower  gate is 1/3 open
+       12  upper  receives ack 1
+       12  upper  saves its record: waiting 1
+       12  lower  gate is shut
+       12  lower  saves its record: offering 2
+       12  lower  sends grant 2
+       13  upper  receives grant 2
+       13  upper  saves its record: holding 2
+       13  upper  sends ack 2
+       13  upper  orders its gate to open
+       13  upper  gate is 1/3 open
+       14  lower  receives ack 2
+       14  lower  saves its record: waiting 2
+       14  upper  gate is 2/3 open
+       15  upper  gate is fully open
+
+    handovers   2
+    messages    7 sent, 1 lost, 0 delayed, 0 repeated
+    crashes     2
+    old grants  1 refused
+    recovery    within 6 ticks of the faults stopping
+    The two gates were never open together.
+
+    """
+  with_tool(() => expect run_command("play -", input: text) == CommandResult { stdout })
+}
+
+test "a message line takes its message from a cut" with scenarios {
+  text = """
+    ticks 8
+    3 lower grant 1 delay 7
+    7-8 lower cut
+    7 lower grant 1 copy 500 crash before-drive
+    8 lower start
+    8 upper ack 1 delay 12
+    """
+  stdout = """
+        1  upper  starts from its record: holding 0
+        1  lower  starts from its record: waiting 0
+        1  upper  orders its gate to close
+        2  upper  saves its record: offering 1
+        2  upper  sends grant 1
+        3  lower  (incoming grant 1 is delayed until tick 7)
+        6  upper  sends grant 1
+        7  lower  (incoming grant 1 will come again at tick 500)
+        7  lower  receives grant 1
+        7  lower  saves its record: holding 1
+        7  lower  sends ack 1
+        7  lower  CRASHES
+        7  lower  (incoming grant 1 is lost)
+        8  lower  starts from its record: holding 1
+        8  upper  (incoming ack 1 is delayed until tick 12)
+        8  lower  orders its gate to close
+        9  --- the faults stop ---
+        9  lower  saves its record: offering 2
+        9  lower  sends grant 2
+       10  upper  receives grant 2
+       10  upper  saves its record: holding 2
+       10  upper  sends ack 2
+       10  upper  orders its gate to open
+       10  upper  gate is 1/3 open
+       11  lower  receives ack 2
+       11  lower  saves its record: waiting 2
+       11  upper  gate is 2/3 open
+       12  upper  receives ack 1
+       12  upper  gate is fully open
+
+    handovers   2
+    messages    5 sent, 1 lost, 2 delayed, 1 repeated
+    crashes     1
+    old grants  0 refused
+    recovery    within 4 ticks of the faults stopping
+    The two gates were never open together.
+
+    """
+  with_tool(() => expect play_file(text) == CommandResult { stdout })
+}
+
+test "a message that's due twice takes its lines in order" with scenarios {
+  text = """
+    ticks 7
+    3 lower grant 1 delay 7
+    7 lower grant 1 pass
+    7 lower grant 1 lose
+    """
+  stdout = """
+        1  upper  starts from its record: holding 0
+        1  lower  starts from its record: waiting 0
+        1  upper  orders its gate to close
+        2  upper  saves its record: offering 1
+        2  upper  sends grant 1
+        3  lower  (incoming grant 1 is delayed until tick 7)
+        6  upper  sends grant 1
+        7  lower  receives grant 1
+        7  lower  saves its record: holding 1
+        7  lower  sends ack 1
+        7  lower  orders its gate to open
+        7  lower  (incoming grant 1 is lost)
+        7  lower  gate is 1/3 open
+        8  --- the faults stop ---
+        8  upper  receives ack 1
+        8  upper  saves its record: waiting 1
+        8  lower  gate is 2/3 open
+        9  lower  gate is fully open
+       13  lower  orders its gate to close
+       14  lower  gate is 2/3 open
+       15  lower  gate is 1/3 open
+       16  lower  gate is shut
+       16  lower  saves its record: offering 2
+       16  lower  sends grant 2
+       17  upper  receives grant 2
+       17  upper  saves its record: holding 2
+       17  upper  sends ack 2
+       17  upper  orders its gate to open
+       17  upper  gate is 1/3 open
+       18  lower  receives ack 2
+       18  lower  saves its record: waiting 2
+       18  upper  gate is 2/3 open
+       19  upper  gate is fully open
+
+    handovers   2
+    messages    5 sent, 1 lost, 1 delayed, 0 repeated
+    crashes     0
+    old grants  0 refused
+    recovery    within 12 ticks of the faults stopping
+    The two gates were never open together.
+
+    """
+  with_tool(() => expect play_file(text) == CommandResult { stdout })
+}
+
+test "unmet lines are listed even with -q, and exit with 3" with scenarios {
+  text = """
+    ticks 6
+
+    4 upper ack 2 lose
+    1 upper start
+    2 lower crash
+    3 lower grant 1 copy 6 crash
+    2 lower crash before-save
+    1-6 upper jam
+    6 lower start
+    """
+  stdout = """
+    handovers   2
+    messages    6 sent, 1 lost, 0 delayed, 1 repeated
+    crashes     1
+    old grants  1 refused
+    recovery    within 12 ticks of the faults stopping
+    The two gates were never open together.
+    line 3 is unmet
+    line 4 is unmet
+    line 6 is unmet
+    line 7 is unmet
+
+    """
+  with_tool(() => expect play_file(text, "-q") == CommandResult { exit_code: 3, stdout })
+}
+
+test "a script that's malformed, empty or unreadable exits with 2" with scenarios {
+  with_tool(() => {
+    text = """
+      # The delay has to end in a later tick.
+      ticks 10
+      3 lower jam
+      3 lower grant 1 delay 3
+      11 upper cut
+      """
+    expect play_file(text) == refusal("line 4: expected a later tick after delay or copy")
+    expect run_command("play -", input: "ticks 10\n2-4 upper crash\n")
+      == refusal("line 2: only jam and cut take a range of ticks")
+    expect run_command("play -") == refusal("the script is empty")
+    expect run_command("play gone.txt") == refusal(`"gone.txt": no such file or folder`)
+  })
+}
+
+fn refusal(message: Str) -> CommandResult {
+  CommandResult { exit_code: 2, stderr: "chamber: {message}\n" }
+}
+
+test "a script with no faults plays as calm runs" with scenarios {
+  ticks = each(0, 1, 30)
+  with_tool(() => {
+    expect play_file("ticks {ticks}") == run_command("run --scenario calm --ticks {ticks}")
+  })
+}
+
+fn main_with_staged_breach() -> u8 {
+  exit_code_of(() => fail RuleBroken { seed: none, tick: 20, breach: :both_open })
+}
+
+test "a breach under a script is reported with no seed" with scenarios {
+  scenarios.run(main_with_staged_breach, autostart: false, () => {
+    expect run_command("")
+      == CommandResult { exit_code: 1, stderr: "chamber: tick 20: both gates are open\n" }
   })
 }

@@ -2,17 +2,13 @@
 import ./controller { Message, Record }
 import ./gate { travel }
 import ./journal { Event }
-import ./simulation { Observation, Plan, Totals }
+import ./simulation { Observation, Totals }
 
 // Returns none for the start of a tick, unless it's the first one without faults.
-pub fn trace_line(plan: Plan, seen: Observation) -> Text? {
+pub fn trace_line(faulty_ticks: Int, seen: Observation) -> Text? {
   tick = "{seen.tick}".pad_start(5)
   match seen.entry {
-    :tick => if seen.tick - 1 == plan.faulty_ticks {
-      "{tick}  --- the faults stop ---"
-    } else {
-      none
-    }
+    :tick => if seen.tick - 1 == faulty_ticks { "{tick}  --- the faults stop ---" } else { none }
     :at(side, event) => {
       remark = if seen.is_old_grant { ", an old copy" } else { "" }
       "{tick}  {side.name}  {describe(event)}{remark}"

@@ -2,6 +2,7 @@
 import unicode
 import ./controller { Message }
 import ./sides { Side }
+import ./simulation { Ticks }
 import ./station { CrashPoint }
 import ./tick { Fate, pass }
 
@@ -17,7 +18,7 @@ pub data Cue { tick: Int, side: Side, fault: Fault }
 
 pub data Line { number: Int, cue: Cue }
 
-pub data Script { ticks: Int, lines: List<Line> }  // The lines are in the order written.
+pub data Script { ticks: Ticks, lines: List<Line> }  // The lines are in the order written.
 
 pub table Problem | message: LogLine {
   no_ticks        | "expected `ticks N` first"

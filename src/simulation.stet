@@ -2,9 +2,11 @@
 import ./faults { Faults, Scenario }
 import ./journal { Entry, Journal }
 import ./lock { Lock }
+import ./player { Player }
 import ./proofs/replay { Picture, picture_of, replayed }
 import ./recovery { recover }
 import ./referee { Breach, Referee }
+import ./script { Script }
 import ./tick { FaultSource }
 
 pub type Ticks = Int where it >= 0, "can't be negative"
@@ -25,15 +27,13 @@ pub data Totals {
 
 pub data Observation { tick: Int, entry: Entry, is_old_grant: Bool }
 
-pub data RuleBroken { seed: Int, tick: Int, breach: Breach }
+pub data RuleBroken { seed: Int?, tick: Int, breach: Breach }  // A script has no seed.
 
 // Adds the run to `totals`, and passes each entry of its journal to `show`. It can't reach the
 // clock or any other source of chance, so its plan alone decides the run.
 pub fn run<E>(plan: Plan, edit totals: Totals, show: fn(Observation) fails E) fails E | RuleBroken
     uses nothing {
-  // A run never hides an earlier run's longer recovery, and never adds one of more than 13 ticks.
-  claim old totals.longest_recovery <= totals.longest_recovery
-  claim totals.longest_recovery <= max(old totals.longest_recovery, 13)
+  claim keeps_longest_recovery(old totals, totals)
 
   // The faults are the plan's, they last just as long as it says, and a recovery always follows.
   claim before FaultSource.run_tick(_, _, _, _) { Faults.new(plan.scenario, plan.seed) returned _ }
@@ -47,9 +47,37 @@ pub fn run<E>(plan: Plan, edit totals: Totals, show: fn(Observation) fails E) fa
   claim if succeeds { Referee.check never failed _ }
   claim if fails RuleBroken(broken) { broken.seed == plan.seed }
 
-  var lock = Lock.new(), faults = Faults.new(plan.scenario, plan.seed), journal = Journal()
-  var observer = Observer { seed: plan.seed }
-  for done in 0..plan.faulty_ticks {
+  var faults = Faults.new(plan.scenario, plan.seed)
+  run_under(edit faults, plan.faulty_ticks, plan.seed, edit totals, show)
+}
+
+// The same, for a script's faults. Returns the numbers of its unmet lines, in rising order.
+pub fn play<E>(take script: Script, edit totals: Totals, show: fn(Observation) fails E) -> List<Int>
+    fails E | RuleBroken uses nothing {
+  var player = Player.new(take script.lines)
+  run_under(edit player, script.ticks, none, edit totals, show)
+  player.unmet_lines()
+}
+
+// A run never hides an earlier run's longer recovery, and never adds one of more than 13 ticks.
+spec fn keeps_longest_recovery(before: Totals, after: Totals) -> Bool {
+  before.longest_recovery <= after.longest_recovery <= max(before.longest_recovery, 13)
+}
+
+// `seed` is only for reporting a breach.
+fn run_under<E>(
+  edit faults: any FaultSource,
+  faulty_ticks: Ticks,
+  seed: Int?,
+  edit totals: Totals,
+  show: fn(Observation) fails E,
+) fails E | RuleBroken {
+  claim keeps_longest_recovery(old totals, totals)
+  claim if fails RuleBroken(broken) { broken.seed == seed }
+
+  var lock = Lock.new(), journal = Journal()
+  var observer = Observer { seed }
+  for done in 0..faulty_ticks {
     // What the referee has judged is the real lock, after every tick.
     invariant journal.is_empty() and observer.referee.sees(picture_of(lock))
 
@@ -60,7 +88,7 @@ pub fn run<E>(plan: Plan, edit totals: Totals, show: fn(Observation) fails E) fa
     journal.clear()
   }
 
-  recovery_ticks = recover(edit lock, plan.faulty_ticks, edit journal)
+  recovery_ticks = recover(edit lock, faulty_ticks, edit journal)
   observer.read(journal, edit totals, show)
 
   // It has followed the recovery to its end, too.
@@ -70,7 +98,7 @@ pub fn run<E>(plan: Plan, edit totals: Totals, show: fn(Observation) fails E) fa
   totals.longest_recovery = max(totals.longest_recovery, recovery_ticks)
 }
 
-type Observer { seed: Int, tick: Int = 0, referee: Referee = Referee.new() }
+type Observer { seed: Int?, tick: Int = 0, referee: Referee = Referee.new() }
 
 fn Observer.read<E>(edit self, entries: [Entry], edit totals: Totals, show: fn(Observation) fails E)
     fails E | RuleBroken {
