@@ -15,8 +15,15 @@ pub fn Gate.sensor(self) -> Sensor {
   if @gap == 0 { :shut } else if @gap == travel { :open } else { :ajar }
 }
 
-// Moves one step, unless it's already where it was ordered. Returns whether it moved.
+// Whether it's already where it was ordered.
+pub fn Gate.is_at_rest(self) -> Bool {
+  @gap == if @order == :open { travel } else { 0 }
+}
+
+// Moves one step, unless it's at rest. Returns whether it moved.
 pub fn Gate.move(edit self) -> Bool {
+  claim result == not (old self).is_at_rest()
+
   match @order {
     :open if @gap < travel => @gap += 1
     :close if @gap > 0 => @gap -= 1
