@@ -1,9 +1,11 @@
 // chamber run [--scenario NAME] [--seed N] [--ticks N] [--quiet]
 // chamber sweep [--scenario NAME] [--seeds N] [--ticks N]
 // chamber play FILE [--quiet]
+// chamber record [--scenario NAME] [--seed N] [--ticks N]
 import cli
 import io
 import ./faults { Scenario }
+import ./recorder
 import ./referee { Referee }
 import ./report
 import ./script
@@ -11,9 +13,10 @@ import ./simulation { Observation, Plan, RuleBroken, Ticks, Totals }
 
 // Simulates two canal lock controllers that pass gate authority over an unreliable network.
 type Command =
-  | run(Run)      // print what happens in one run
-  | sweep(Sweep)  // try many seeds, and print the totals
-  | play(Play)    // run a script of faults
+  | run(Run)        // print what happens in one run
+  | sweep(Sweep)    // try many seeds, and print the totals
+  | play(Play)      // run a script of faults
+  | record(Record)  // print one run's faults as a script
 
 data Run {
   scenario: Scenario = :storm,  // which faults happen
@@ -33,12 +36,19 @@ data Play {
   quiet: Bool,           // print only the summary and the unmet lines
 }
 
+data Record {
+  scenario: Scenario = :storm,  // which faults happen
+  seed: Int = 1,                // the same seed gives the same run
+  ticks: Ticks = 100,           // how long the faults last
+}
+
 type Seeds = Int where it >= 1, "has to be at least 1"
 
 Command is cli.Cli
 Run is cli.Cli { scenario as "--scenario", quiet as "-q --quiet" }
 Sweep is cli.Cli { scenario as "--scenario" }
 Play is cli.Cli { file as "FILE", quiet as "-q --quiet" }
+Record is cli.Cli { scenario as "--scenario" }
 
 fn run(options: Run) {
   plan = Plan { scenario: options.scenario, seed: options.seed, faulty_ticks: options.ticks }
@@ -68,6 +78,12 @@ fn play(options: Play) -> u8 {
   print_summary(totals, options.quiet)
   for number in unmet { Console.print("line {number} is unmet") }
   if unmet.is_empty() { 0 } else { 3 }
+}
+
+fn record(options: Record) {
+  plan = Plan { scenario: options.scenario, seed: options.seed, faulty_ticks: options.ticks }
+  Console.print("ticks {options.ticks}")
+  recorder.record(plan, cue => Console.print(cue.line()))
 }
 
 fn print_event(faulty_ticks: Int, seen: Observation) {
@@ -121,6 +137,7 @@ fn main() -> u8 {
       :run(options) => run(options)
       :sweep(options) => sweep(options)
       :play(options) => return play(options)
+      :record(options) => record(options)
     }
 
     0

@@ -36,7 +36,7 @@ fn describe(event: Event) -> Text {
 
 fn record_text(record: Record) -> Text { "{record.standing.name} {record.number}" }
 
-fn message_text(message: Message) -> Text {
+pub fn message_text(message: Message) -> Text {
   match message {
     :grant(number) => "grant {number}"
     :ack(number) => "ack {number}"

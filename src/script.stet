@@ -1,6 +1,7 @@
-// A script of faults, and how it's read from text.
+// A script of faults, and how it's read and written.
 import unicode
 import ./controller { Message }
+import ./report { message_text }
 import ./sides { Side }
 import ./simulation { Ticks }
 import ./station { CrashPoint }
@@ -116,4 +117,42 @@ fn parse_point(words: [Str]) -> CrashPoint {
     [] => :after_all
     else => fail Problem.bad_point
   }
+}
+
+// The line that `parse` reads as this cue.
+pub fn Cue.line(self) -> Text {
+  ticks = match @fault {
+    :jam(last_tick) | :cut(last_tick) if last_tick != @tick => "{@tick}-{last_tick}"
+    else => "{@tick}"
+  }
+
+  "{ticks} {@side.name} {fault_text(@fault)}"
+}
+
+fn fault_text(fault: Fault) -> Text {
+  match fault {
+    :jam(_) => "jam"
+    :cut(_) => "cut"
+    :crash(point) => crash_text(point)
+    :start => "start"
+    :message(message, fate) => "{message_text(message)} {fate_text(fate)}"
+  }
+}
+
+fn fate_text(fate: Fate) -> Text {
+  match fate {
+    :lose => "lose"
+    :delay(until) => "delay {until}"
+    :arrive(none, none) => "pass"
+    :arrive(none, some(point)) => crash_text(point)
+    :arrive(some(until), none) => "copy {until}"
+    :arrive(some(until), some(point)) => "copy {until} {crash_text(point)}"
+  }
+}
+
+table crash_text(point: CrashPoint) -> Str {
+  :before_save  => "crash before-save"
+  :before_send  => "crash before-send"
+  :before_drive => "crash before-drive"
+  :after_all    => "crash"
 }

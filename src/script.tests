@@ -97,3 +97,20 @@ test problem_with {
   "5 upper grant 1 copy 5"                => :not_later
   "5 upper grant 1 copy 4 crash"          => :not_later
 }
+
+test "a line is written just as it was read" {
+  fates = ["pass", "lose", "delay 6", "copy 99", "crash", "copy 6 crash before-drive"]
+  for line in ["5-9 lower jam", "5 upper jam", "1-20 upper cut", "5 lower cut", "5 lower start"] {
+    expect cue_of(line).line() == line
+  }
+
+  for point in ["", " before-save", " before-send", " before-drive"] {
+    expect cue_of("5 upper crash{point}").line() == "5 upper crash{point}"
+  }
+
+  for fate in fates {
+    for message in ["grant 12", "ack 3"] {
+      expect cue_of("5 upper {message} {fate}").line() == "5 upper {message} {fate}"
+    }
+  }
+}

@@ -1,0 +1,17 @@
+#!/bin/sh
+# Records and plays long scripts with the built program, $PROGRAM, in an empty folder.
+set -eu
+
+# A million storm ticks take seconds, and play back byte for byte with no line unmet.
+timeout 60 "$PROGRAM" record --seed 5 --ticks 1000000 > storm
+timeout 60 "$PROGRAM" play storm > played
+"$PROGRAM" run --seed 5 --ticks 1000000 | cmp - played
+
+# A recording has single spaces, and no range, cut or comment.
+if grep -E '  |^ | $|^[0-9]+-|cut|#' storm; then exit 1; fi
+
+# A long range costs no more than a short one, however many overlap.
+awk 'BEGIN { print "ticks 1000000"
+             for (n = 100000; n >= 1; n--) print n "-1000000 lower cut\n" n "-999999 upper jam" }' > ranges
+timeout 60 "$PROGRAM" play - --quiet < ranges > played
+"$PROGRAM" run --scenario blackout --ticks 1000000 --quiet | cmp - played
