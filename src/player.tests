@@ -1,6 +1,8 @@
 import ./journal { Entry, Event, Journal }
 import ./lock { Lock }
-import ./script { Script, parse }
+import ./model { Model, drawn_cues }
+import ./script { Cue, Script, parse }
+import ./simulation { Totals }
 
 // Returns the journal of the faulty ticks, and the unmet lines.
 fn played(script: Script) -> (Journal, List<Int>) {
@@ -51,4 +53,36 @@ test "a cut loses just the arrivals that no line takes" {
 test "a step's crash follows its gate's move, even if the step does nothing" {
   point = each("", "before-save", "before-send", "before-drive")
   expect last_tick_at_lower("ticks 4\n4 lower crash {point}") == [:moved(2), :crashed]
+}
+
+fn script_of(ticks: Int, cues: [Cue]) -> Script {
+  parse("ticks {ticks}\n" + cues.map(cue => cue.line()).join("\n"))
+}
+
+fn compare_with_model(seed: Int, ticks: Int) {
+  cues = drawn_cues(seed, ticks)
+  var model = Model {}, unmet_lines = List<Int>()
+  for now in 1..=ticks { model.tick(cues, now) }
+  for at, cue in cues {
+    if not model.met.has(at) and cue.fault is not (:jam(_) | :cut(_)) { unmet_lines.push(at + 2) }
+  }
+
+  expect played(script_of(ticks, cues)) == (model.journal, unmet_lines)
+}
+
+test "a script plays as the plain player plays it" (seed: Int, ticks: u8) {
+  compare_with_model(seed, ticks)
+}
+
+test "a long script plays as the plain player plays it" { compare_with_model(each(1..=5), 600) }
+
+test "no script breaks a rule, invents a message or slows recovery" (seed: Int, ticks: u8) {
+  var totals = Totals {}, sent = Set<(Side, Message)>()
+  _ = simulation.play(script_of(ticks, drawn_cues(seed, ticks)), edit totals, seen => {
+    :at(side, event) = seen.entry else return
+    if event is :sent(message) { sent.add((side.other(), message)) }
+    if event is :received(message) | :missed(message) { expect sent.has((side, message)) }
+  })
+
+  expect totals.handovers >= 1 and totals.longest_recovery <= 13
 }
