@@ -1,6 +1,6 @@
 // Chooses faults from a script, and keeps track of the lines that acted.
 import ./controller { Message }
-import ./script { Fault, Line }
+import ./script { Cue, Fault, Line }
 import ./sides { BySide, Side }
 import ./spans { Span, Spans }
 import ./station { CrashPoint, Station }
@@ -17,8 +17,50 @@ pub type Player {
   jammed: BySide<Spans>,
   cut: BySide<Spans>,
 }
+  claim @marks.size == @lines.size
+  claim every j in 0..@lines.size {
+    every i in 0..j { @lines[i].cue.tick <= @lines[j].cue.tick }
+  }
+
+  claim every side: Side {
+    every tick: Int {
+      @jammed.at(side).covers(tick) == is_jammed(@lines, side, tick)
+        and @cut.at(side).covers(tick) == is_cut(@lines, side, tick)
+    }
+  }
+
+spec fn is_jammed(lines: [Line], side: Side, tick: Int) -> Bool {
+  any line in lines {
+    line.cue.side == side and line.cue.fault is :jam(last) and line.cue.tick <= tick <= last
+  }
+}
+
+spec fn is_cut(lines: [Line], side: Side, tick: Int) -> Bool {
+  any line in lines {
+    line.cue.side == side and line.cue.fault is :cut(last) and line.cue.tick <= tick <= last
+  }
+}
+
+// Whether the line at `at` is for this tick and side, and hasn't been used.
+spec fn Player.is_waiting(self, at: Int, now: Int, side: Side) -> Bool {
+  0 <= at < @lines.size
+    and @lines[at].cue.tick == now
+    and @lines[at].cue.side == side
+    and @marks[at] == :waiting
+}
+
+// Whether one line that was waiting with this fault has got this mark, and no other has changed.
+spec fn has_used(before: Player, after: Player, cue: Cue, mark: Mark) -> Bool {
+  any at in 0..before.lines.size {
+    before.is_waiting(at, cue.tick, cue.side)
+      and before.lines[at].cue.fault == cue.fault
+      and after.marks == before.marks[..at] + [mark] + before.marks[at + 1..]
+  }
+}
 
 pub fn Player.new(take lines: List<Line>) -> Player {
+  claim is_permutation(result.lines, old lines) and result.marks.all(mark => mark == :waiting)
+
   lines.sort_by_int(line => line.cue.tick)
   jammed = BySide { upper: jams_at(lines, :upper), lower: jams_at(lines, :lower) }
   cut = BySide { upper: cuts_at(lines, :upper), lower: cuts_at(lines, :lower) }
@@ -26,6 +68,8 @@ pub fn Player.new(take lines: List<Line>) -> Player {
 }
 
 fn jams_at(lines: [Line], side: Side) -> Spans {
+  claim every tick: Int { result.covers(tick) == is_jammed(lines, side, tick) }
+
   Spans.of(lines.filter_map(line => match line.cue.fault {
     :jam(last) if line.cue.side == side => Span { first: line.cue.tick, last }
     else => none
@@ -33,14 +77,26 @@ fn jams_at(lines: [Line], side: Side) -> Spans {
 }
 
 fn cuts_at(lines: [Line], side: Side) -> Spans {
+  claim every tick: Int { result.covers(tick) == is_cut(lines, side, tick) }
+
   Spans.of(lines.filter_map(line => match line.cue.fault {
     :cut(last) if line.cue.side == side => Span { first: line.cue.tick, last }
     else => none
   }))
 }
 
+// Each start, crash or fate that it chooses uses up one line that asks for just that, unless it's a
+// cut's loss or a plain arrival. No line is marked in any other way.
 pub Player is FaultSource {
   fn starts(edit self, now: Int, station: Station) -> Bool {
+    claim @lines == old @lines
+    claim if result {
+      not station.is_running()
+        and has_used(old self, self, Cue { tick: now, side: station.side, fault: :start }, :acted)
+    } else {
+      @marks == old @marks
+    }
+
     if station.is_running() { return false }
     at = @next_line(now, station.side, fault => fault == :start) else return false
     @marks[at] = :acted
@@ -48,6 +104,16 @@ pub Player is FaultSource {
   }
 
   fn fate(edit self, now: Int, station: Station, message: Message) -> Fate {
+    spec cue = Cue { tick: now, side: station.side, fault: :message(message, result) }
+    claim @lines == old @lines
+    claim if @marks == old @marks {
+      result == if is_cut(@lines, station.side, now) { :lose } else { pass }
+    } else if result is :arrive(_, some(_)) and not station.is_running() {
+      has_used(old self, self, cue, :fell_short)
+    } else {
+      has_used(old self, self, cue, :acted)
+    }
+
     found = @next_line(now, station.side, fault => fault is :message(named, _) and named == message)
     if found is some(at) and @lines[at].cue.fault is :message(_, fate) {
       is_too_late = fate is :arrive(_, some(_)) and not station.is_running()
@@ -58,9 +124,27 @@ pub Player is FaultSource {
     if @cut.at(station.side).has(now) { :lose } else { pass }
   }
 
-  fn jams(edit self, now: Int, station: Station) -> Bool { @jammed.at(station.side).has(now) }
+  fn jams(edit self, now: Int, station: Station) -> Bool {
+    claim @lines == old @lines and @marks == old @marks
+    claim result == is_jammed(@lines, station.side, now)
+
+    @jammed.at(station.side).has(now)
+  }
 
   fn crash(edit self, now: Int, station: Station) -> CrashPoint? {
+    claim @lines == old @lines
+    claim if result is some(point) {
+      station.is_running()
+        and has_used(
+          old self,
+          self,
+          Cue { tick: now, side: station.side, fault: :crash(point) },
+          :acted,
+        )
+    } else {
+      @marks == old @marks
+    }
+
     if not station.is_running() { return none }
     at = try @next_line(now, station.side, fault => fault is :crash(_))
     :crash(point) = @lines[at].cue.fault else panic("the line that was found is a crash")
@@ -71,6 +155,14 @@ pub Player is FaultSource {
 
 // Finds the first line that's still waiting for this tick and side, and has a wanted fault.
 fn Player.next_line(self, now: Int, side: Side, is_wanted: fn(Fault) -> Bool) -> Int? {
+  claim if result is some(at) {
+    @is_waiting(at, now, side) and is_wanted(@lines[at].cue.fault)
+  }
+
+  claim every at in 0..(result else @lines.size) {
+    not (@is_waiting(at, now, side) and is_wanted(@lines[at].cue.fault))
+  }
+
   for at in @lines.partition_point(line => line.cue.tick < now)..@lines.size {
     cue = @lines[at].cue
     if cue.tick > now { break }
@@ -82,6 +174,15 @@ fn Player.next_line(self, now: Int, side: Side, is_wanted: fn(Fault) -> Bool) ->
 
 // The numbers of the lines that haven't acted in full, in rising order.
 pub fn Player.unmet_lines(self) -> List<Int> {
+  claim result.is_sorted()
+  claim every number: Int {
+    result.has(number) == any at in 0..@lines.size {
+      @lines[at].number == number
+        and @marks[at] != :acted
+        and @lines[at].cue.fault is not (:jam(_) | :cut(_))
+    }
+  }
+
   var numbers = List<Int>()
   for at, line in @lines {
     if @marks[at] != :acted and line.cue.fault is not (:jam(_) | :cut(_)) {

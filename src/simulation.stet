@@ -54,6 +54,15 @@ pub fn run<E>(plan: Plan, edit totals: Totals, show: fn(Observation) fails E) fa
 // The same, for a script's faults. Returns the numbers of its unmet lines, in rising order.
 pub fn play<E>(take script: Script, edit totals: Totals, show: fn(Observation) fails E) -> List<Int>
     fails E | RuleBroken uses nothing {
+  claim keeps_longest_recovery(old totals, totals)
+
+  // The faults last just as long as the script says, and a recovery always follows.
+  claim before recover(_, last_tick, _) {
+    last_tick == old script.ticks and FaultSource.run_tick.calls.size == old script.ticks
+  }
+
+  claim if succeeds { recover returned _ and Referee.check never failed _ }
+
   var player = Player.new(take script.lines)
   run_under(edit player, script.ticks, none, edit totals, show)
   player.unmet_lines()

@@ -2,12 +2,13 @@
 // so it can't evade their claims.
 import ./controller { Message, next_number }
 import ./faults { latest_tick }
+import ./gate { travel }
 import ./journal { Journal, ticks_in }
-import ./lock { Lock, is_handed_over }
+import ./lock { Lock, is_handed_over, is_turn_of }
 import ./proofs/progress {
-  are_running, has_delivered, is_opening, is_opening_at, ticks_to_acceptance,
+  are_running, has_delivered, is_opening, is_set_to_open, ticks_to_acceptance,
 }
-import ./proofs/repeats { keeps_offering, leaves_offers }
+import ./proofs/repeats { keeps_offering, leaves_offers, offers_add_up }
 import ./proofs/replay { is_journaled }
 import ./sides { Side }
 import ./station { CrashPoint, Station }
@@ -87,6 +88,18 @@ pub fn FaultSource.run_tick(edit self, edit lock: Lock, now: Int, edit journal: 
   prove leaves_offers(old lock, lock)
   prove if @is_calm() { are_running(lock) }
 
+  // If no grant was accepted, then none was about to be, and no ground has been lost.
+  prove if @is_calm() and lock.handovers() == (old lock).handovers() {
+    ticks_to_acceptance(lock) <= ticks_to_acceptance(old lock) and ticks_to_acceptance(old lock) > 1
+  }
+
+  // If one was accepted, its gate is about to move.
+  prove if @is_calm() and lock.handovers() != (old lock).handovers() {
+    lock.handovers() == (old lock).handovers() + 1
+      and lock.widest_gap() == 0
+      and (is_set_to_open(lock, :upper) or is_set_to_open(lock, :lower))
+  }
+
   // If a gate was opening, the acknowledgment of its grant has now arrived.
   prove if @is_calm() and is_opening(old lock) {
     is_opening(lock)
@@ -99,9 +112,11 @@ pub fn FaultSource.run_tick(edit self, edit lock: Lock, now: Int, edit journal: 
   // closer.
   spec at_work = lock
   @work(edit lock, :upper, now, edit journal)
+  proof offers_add_up(old lock, at_work, lock, :upper)
   prove keeps_offering(old lock, lock, :upper)
   @work(edit lock, :lower, now, edit journal)
   prove keeps_offering(at_work, lock, :lower)
+  proof offers_add_up(old lock, at_work, lock, :lower)
   prove keeps_offering(old lock, lock, :lower)
 }
 
@@ -121,13 +136,32 @@ fn FaultSource.work(edit self, edit lock: Lock, side: Side, now: Int, edit journ
   claim lock.handovers() == (old lock).handovers()
   claim every packet in (old lock).in_flight { lock.in_flight.has(packet) }
 
+  // Its record only changes when a holder issues the next grant.
+  spec own = (old lock).stations.at(side).saved
+  claim lock.stations.at(side).saved == own
+    or (own.holds() and lock.stations.at(side).saved.number == own.number + 1)
+
   // No fault short of a crash keeps the controller from its tick.
   claim keeps_offering(old lock, lock, side)
 
-  // In calm, a gate that's opening moves a step.
-  claim if (old self).is_calm() and is_opening_at(old lock, side) {
-    lock.stations.at(side).gate.gap == (old lock).stations.at(side).gate.gap + 1
+  // In calm, the side whose turn it is brings its grant's acceptance closer, unless the grant is
+  // already on its way. The other side doesn't put that off.
+  spec other = (old lock).stations.at(side.other()).saved
+  claim is_turn_of(lock.stations.at(side).saved, other) == is_turn_of(own, other)
+  claim if (old self).is_calm() and are_running(old lock) {
+    step = if is_turn_of(own, other) { 1 } else { 0 }
+    are_running(lock) and ticks_to_acceptance(lock) <= max(ticks_to_acceptance(old lock) - step, 1)
   }
+
+  // In calm, a gate that's set to open moves a step, and the other side doesn't get in its way.
+  claim if (old self).is_calm() and is_set_to_open(old lock, side) {
+    station = lock.stations.at(side)
+    station.gate.gap == (old lock).stations.at(side).gate.gap + 1
+      and station.saved == own
+      and (station.gate.gap == travel or is_set_to_open(lock, side))
+  }
+
+  claim if is_set_to_open(old lock, side.other()) { is_set_to_open(lock, side.other()) }
 
   if not @jams(now, lock.stations.at(side)) { lock.move_gate(side, edit journal) }
   lock.tick(side, @crash(now, lock.stations.at(side)), edit journal)

@@ -43,9 +43,14 @@ pub spec fn is_opening(lock: Lock) -> Bool {
 }
 
 pub spec fn is_opening_at(lock: Lock, side: Side) -> Bool {
+  is_set_to_open(lock, side) and lock.stations.at(side).gate.gap > 0
+}
+
+// The same, though the gate may not have moved yet.
+pub spec fn is_set_to_open(lock: Lock, side: Side) -> Bool {
   station = lock.stations.at(side)
   has_opening_controller(station)
-    and 0 < station.gate.gap < travel
+    and station.gate.gap < travel
     and (lock.stations.at(side.other()).saved.standing == :waiting
       or is_coming(lock.in_flight, side.other(), :ack(station.saved.number)))
 }

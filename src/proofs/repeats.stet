@@ -31,3 +31,13 @@ spec fn leaves_offer(was: Station, now: Station) -> Bool {
     or (now.saved.number == was.saved.number and now.saved.standing == :waiting)
     or (now.saved == was.saved and ticks_to_repeat(now) <= max(ticks_to_repeat(was), 1))
 }
+
+pub proof fn offers_add_up(a: Lock, b: Lock, c: Lock, side: Side) {
+  spec middle = b.stations.at(side).saved
+  spec end = c.stations.at(side).saved
+
+  require leaves_offers(a, b) and keeps_offering(b, c, side)
+  require end == middle or end.number > middle.number
+
+  claim keeps_offering(a, c, side)
+}

@@ -17,6 +17,7 @@ pub spec fn is_journaled(before: Lock, after: Lock, earlier: [Entry], journal: [
   earlier.is_prefix_of(journal)
     and shows_the_stations(before, after, earlier, journal)
     and shows_the_messages(before, after, earlier, journal)
+    and delivers_only_sent(before, after, earlier, journal)
 }
 
 // A reader whose picture of the stations was right before is right after.
@@ -35,6 +36,29 @@ spec fn shows_the_messages(before: Lock, after: Lock, earlier: [Entry], journal:
       unexplained(after, journal, to, message) == unexplained(before, earlier, to, message)
     }
   }
+}
+
+// A message that wasn't on its way, and that nobody has sent since, hasn't arrived and still isn't
+// on its way.
+spec fn delivers_only_sent(before: Lock, after: Lock, earlier: [Entry], journal: [Entry]) -> Bool {
+  every to: Side {
+    every message: Message {
+      new_sends = sends(journal, to, message) - sends(earlier, to, message)
+      new_sends >= 0
+        and if copies_in_flight(before, to, message) + new_sends == 0 {
+          copies_in_flight(after, to, message) == 0
+            and arrivals(journal, to, message) == arrivals(earlier, to, message)
+        }
+    }
+  }
+}
+
+spec fn sends(journal: [Entry], to: Side, message: Message) -> Int {
+  journal.count(entry => entry == :at(to.other(), :sent(message)))
+}
+
+spec fn arrivals(journal: [Entry], to: Side, message: Message) -> Int {
+  journal.count(entry => entry == :at(to, :received(message)) or entry == :at(to, :missed(message)))
 }
 
 // Whether the added entries show a station's change and nothing at the other side.
@@ -64,13 +88,17 @@ pub spec fn shows_exchange(
   every to: Side {
     every message: Message {
       copies_shown(journal, to, message) - copies_shown(earlier, to, message)
-        == if to == side and taken == message {
-          -1
-        } else if to != side and sent == message {
-          1
-        } else {
-          0
-        }
+          == if to == side and taken == message {
+            -1
+          } else if to != side and sent == message {
+            1
+          } else {
+            0
+          }
+        and sends(journal, to, message) - sends(earlier, to, message)
+          == (if to != side and sent == message { 1 } else { 0 })
+        and arrivals(journal, to, message) - arrivals(earlier, to, message)
+          == (if to == side and taken == message { 1 } else { 0 })
     }
   }
 }
@@ -110,8 +138,11 @@ spec fn after_event(sketch: Sketch, event: Event) -> Sketch {
 
 // The copies of a message that are on their way to a side, less those that the journal shows.
 spec fn unexplained(lock: Lock, journal: [Entry], to: Side, message: Message) -> Int {
+  copies_in_flight(lock, to, message) - copies_shown(journal, to, message)
+}
+
+spec fn copies_in_flight(lock: Lock, to: Side, message: Message) -> Int {
   lock.in_flight.count(packet => packet.to == to and packet.message == message)
-    - copies_shown(journal, to, message)
 }
 
 spec fn copies_shown(journal: [Entry], to: Side, message: Message) -> Int {
