@@ -22,26 +22,7 @@ pub fn Spans.of(take spans: List<Span>) -> Spans {
   claim every tick: Int { result.covers(tick) == any_covers(old spans, tick) }
 
   spans.sort_by_int(span => span.first)
-  spec given = spans
-  for at in 1..spans.size {
-    invariant spans.size == given.size
-    invariant every i in 0..spans.size {
-      spans[i].first == given[i].first and spans[i].last >= given[i].last
-    }
-
-    invariant every j in 0..spans.size {
-      if j < at {
-        every i in 0..j { spans[i].last <= spans[j].last }
-      }
-    }
-
-    invariant every tick: Int {
-      if any_covers(spans, tick) { any_covers(given, tick) }
-    }
-
-    spans[at].last = max(spans[at].last, spans[at - 1].last)
-  }
-
+  for at in 1..spans.size { spans[at].last = max(spans[at].last, spans[at - 1].last) }
   Spans { spans }
 }
 

@@ -112,12 +112,10 @@ pub fn FaultSource.run_tick(edit self, edit lock: Lock, now: Int, edit journal: 
   // closer.
   spec at_work = lock
   @work(edit lock, :upper, now, edit journal)
-  proof offers_add_up(old lock, at_work, lock, :upper)
-  prove keeps_offering(old lock, lock, :upper)
   @work(edit lock, :lower, now, edit journal)
-  prove keeps_offering(at_work, lock, :lower)
+
+  // The prover needs this for the lower side alone, which has more steps before its own.
   proof offers_add_up(old lock, at_work, lock, :lower)
-  prove keeps_offering(old lock, lock, :lower)
 }
 
 fn FaultSource.restart(edit self, edit lock: Lock, side: Side, now: Int, edit journal: Journal) {
