@@ -25,6 +25,7 @@ pub const latest_tick = Int.max_value() - longest_delay  // After it, a delay co
 const crash_points: List<CrashPoint> = [:before_save, :before_send, :before_drive]
 
 pub type Faults { pub readonly scenario: Scenario, rng: random.Rng }
+  claim every method { @scenario == old @scenario }
 
 pub fn Faults.new(scenario: Scenario, seed: Int) -> Faults {
   Faults { scenario, rng: random.new(seed) }
