@@ -1,11 +1,12 @@
 # Notes
 
 ## Open questions
-- **Can the order of a script's lines change the order of a tick's events?** The ticket says that
-  lines for the same tick and side act in the order written, and also that events come in `run`'s
-  order. Here `run`'s order wins: starts, then messages as the network holds them, then each side's
-  gate and step. The written order decides among the lines that wait for the same start, step or
-  message. So a `start` below a `crash` for the same tick still comes first.
+- **Should a press do anything at a controller without authority?** The ticket has the controller
+  open its gate "whatever the gate was doing", but there that would break rules 1 to 3. So only a
+  running holder carries out a press. Any other press is unmet, even if both gates are shut and the
+  grant hasn't arrived, or has been saved and not yet sent.
+- **Does "a script without a press prints what it did before" cover the words of an error?** Here it
+  does, with one exception: the message for an unknown fault lists the known ones, now with `open`.
 
 ## Rules that must always hold
 1. The two gates are never open together, not even by a crack.
@@ -20,6 +21,9 @@
    never sent, or makes recovery take over 13 ticks.
 10. Every fault in a played run comes from a line, and every line acts or is reported unmet, barring
     an idle `jam` or `cut`.
+11. Every press is carried out in its tick or reported unmet.
+12. Once a press is carried out, the gate isn't ordered closed until it has stood fully open for 4
+    more ticks, unless its controller crashes.
 
 ## Other rules
 - The controllers take turns: each opens its gate, leaves it open for a while, and hands over. Boats
@@ -45,6 +49,10 @@
   case, and its white space is Unicode's. A comment may hold any bytes, and needs no space before it.
 - A script with nothing but comments and blank lines is empty. A second `ticks` line is malformed.
 - A range such as `5-5` is still a range, so it's only for `jam` and `cut`.
+- The order of a script's lines never reorders a tick's events. It only decides among lines that
+  wait for the same event. So a `start` below a `crash` for the same tick still comes first.
+- A crash never interrupts a press. One in a message's handling comes before the tick's presses, and
+  leaves them unmet. One in the controller's own step comes after them, whatever its POINT.
 - A message line without a crash is met even if its controller is down. One that names a message
   that can't exist, such as `grant 0`, is unmet, and not malformed.
 - `record` leaves out a jam of a gate that had nowhere to go, a crash of a controller that was down,
