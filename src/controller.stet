@@ -150,6 +150,13 @@ pub fn Controller.receive(edit self, message: Message) -> Actions {
   }
 }
 
+// Takes a press of the keeper's button. A holder begins its turn again, and any other ignores it.
+pub fn Controller.press(edit self) -> Actions {
+  if not @record().holds() { return Actions {} }
+  @phase = :opening
+  Actions { drive: :open }
+}
+
 // A number must never be used twice, so this stops sooner than wrap around.
 pub fn next_number(number: Int) -> Int {
   number.checked_add(1) else panic("the grant numbers are used up")

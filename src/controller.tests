@@ -47,3 +47,22 @@ test "a newer grant stands in for a lost acknowledgment" {
   var controller = Controller.start(record(:offering, 5))
   expect controller.receive(:grant(6)).save == record(:holding, 6)
 }
+
+test "a press begins a holder's turn again, however far it had got" {
+  var controller = Controller.start(record(:waiting, 0))
+  _ = controller.receive(:grant(1))
+  _ = ticks(edit controller, each(0..=6), :open)
+  expect controller.press() == Actions { drive: :open }
+  expect ticks(edit controller, each(0, 9), each(Sensor.shut, Sensor.ajar))
+    .all(actions => actions == nothing)
+  expect ticks(edit controller, 5, :open)
+    == [nothing, nothing, nothing, nothing, Actions { drive: :close }]
+  expect controller.tick(:shut) == Actions { save: record(:offering, 2), send: :grant(2) }
+}
+
+test "a press does nothing without authority" {
+  saved = record(each(Standing.offering, Standing.waiting), 5)
+  var controller = Controller.start(saved)
+  expect controller.press() == nothing
+  expect controller == Controller.start(saved)
+}

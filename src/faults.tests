@@ -15,6 +15,7 @@ fn fault_name(event: Event) -> Text? {
     :delayed(_, _) => "delayed"
     :copied(_, _) => "copied"
     :crashed => "crashed"
+    :pressed => "pressed"
     else => none
   }
 }

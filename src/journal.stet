@@ -9,6 +9,7 @@ pub type Event =
   | crashed
   | received(Message)
   | missed(Message)  // It arrived while the controller was down.
+  | pressed          // The keeper's press is carried out.
   | saved(Record)
   | sent(Message)
   | ordered(Order)

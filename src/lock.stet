@@ -111,6 +111,12 @@ pub fn Lock.crash(edit self, side: Side, edit journal: Journal) {
   @stations.at(side).crash(edit journal)
 }
 
+pub fn Lock.press(edit self, side: Side, edit journal: Journal) {
+  claim is_journaled(old self, self, old journal, journal)
+
+  @stations.at(side).press(edit journal)
+}
+
 pub fn Lock.move_gate(edit self, side: Side, edit journal: Journal) {
   claim is_journaled(old self, self, old journal, journal)
 

@@ -67,7 +67,7 @@ pub fn Referee.check(edit self, entry: Entry) {
       if not own.holds { fail Breach.moved_without_authority }
       own.gap = gap
     }
-    :sent(:ack(_)) | :received(_) | :missed(_) | :started(_) | :crashed => {}
+    :sent(:ack(_)) | :received(_) | :missed(_) | :started(_) | :crashed | :pressed => {}
     :lost(_) | :delayed(_, _) | :copied(_, _) => {}
   }
 }

@@ -22,6 +22,7 @@ fn describe(event: Event) -> Text {
     :crashed => "CRASHES"
     :received(message) => "receives {message_text(message)}"
     :missed(message) => "is down, and misses {message_text(message)}"
+    :pressed => "the keeper presses open"
     :saved(record) => "saves its record: {record_text(record)}"
     :sent(message) => "sends {message_text(message)}"
     :ordered(order) => "orders its gate to {order.name}"

@@ -146,6 +146,6 @@ fn Totals.count(edit self, entry: Entry) {
     :delayed(_, _) => @delayed += 1
     :copied(_, _) => @copied += 1
     :crashed => @crashes += 1
-    :started(_) | :received(_) | :saved(_) | :ordered(_) | :moved(_) => {}
+    :started(_) | :received(_) | :pressed | :saved(_) | :ordered(_) | :moved(_) => {}
   }
 }

@@ -94,6 +94,20 @@ pub fn Station.receive(
   carry_out(actions, crash, @side, edit @saved, edit @gate, edit journal)
 }
 
+// Whether a press of the keeper's button would be carried out now.
+pub fn Station.takes_press(self) -> Bool { @is_running() and @saved.holds() }
+
+// Gives the controller a press. One that it doesn't act on leaves no entry.
+pub fn Station.press(edit self, edit journal: Journal) {
+  var running = @controller else return
+  actions = running.press()
+  if actions.drive is none { return }
+
+  journal.push(:at(@side, :pressed))
+  @controller = running
+  _ = carry_out(actions, none, @side, edit @saved, edit @gate, edit journal)
+}
+
 // Carries out the actions that come before the crash, and returns the message to send.
 fn carry_out(
   actions: Actions,

@@ -55,3 +55,29 @@ test "an order to open that's still pending at a crash can't outlive the authori
   station.move_gate(edit journal)
   expect station.gate.gap == 0
 }
+
+test "each press is journaled with its order, even if that was the last order too" {
+  var journal = Journal()
+  var station = started(holding, edit journal)
+  for _ in 0..2 {
+    journal.clear()
+    expect station.takes_press()
+    station.press(edit journal)
+    expect journal == [:at(:lower, :pressed), :at(:lower, :ordered(:open))]
+    expect station.saved == holding and station.gate == Gate { gap: 0, order: :open }
+  }
+}
+
+test "a press leaves no mark on a controller that's down or has no authority" {
+  var journal = Journal()
+  before = if each(true, false) {
+    Station.new(:lower, holding)
+  } else {
+    started(waiting, edit journal)
+  }
+
+  var station = copy before
+  journal.clear()
+  station.press(edit journal)
+  expect not before.takes_press() and station == before and journal.is_empty()
+}

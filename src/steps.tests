@@ -8,6 +8,7 @@ import ./station { CrashPoint }
 pub type Step =
   | start(Side)
   | crash(Side)
+  | press(Side)
   | move_gate(Side)
   | tick(Side, CrashPoint?)
   | deliver(u8, CrashPoint?)
@@ -21,6 +22,7 @@ pub fn take_step(edit lock: Lock, step: Step, edit journal: Journal) {
   match step {
     :start(side) => lock.start(side, edit journal)
     :crash(side) => lock.crash(side, edit journal)
+    :press(side) => lock.press(side, edit journal)
     :move_gate(side) => lock.move_gate(side, edit journal)
     :tick(side, crash) => lock.tick(side, crash, edit journal)
     :deliver(pick, crash) if packets > 0 => lock.deliver(Int(pick) % packets, crash, edit journal)

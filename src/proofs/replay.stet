@@ -132,7 +132,8 @@ spec fn after_event(sketch: Sketch, event: Event) -> Sketch {
     :saved(saved) => Sketch { ..sketch, saved }
     :ordered(order) => Sketch { ..sketch, gate: Gate { ..sketch.gate, order } }
     :moved(gap) => Sketch { ..sketch, gate: Gate { ..sketch.gate, gap } }
-    :received(_) | :missed(_) | :sent(_) | :lost(_) | :delayed(_, _) | :copied(_, _) => sketch
+    :received(_) | :missed(_) | :pressed | :sent(_) => sketch
+    :lost(_) | :delayed(_, _) | :copied(_, _) => sketch
   }
 }
 
