@@ -43,6 +43,8 @@ pub Faults is FaultSource {
     :arrive(again_at, @crash_point())
   }
 
+  fn presses(edit self, _now: Int, _station: Station) -> Size { 0 }
+
   fn jams(edit self, _now: Int, _station: Station) -> Bool { @happens(@scenario.jam) }
 
   fn crash(edit self, _now: Int, _station: Station) -> CrashPoint? { @crash_point() }

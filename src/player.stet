@@ -124,6 +124,23 @@ pub Player is FaultSource {
     if @cut.at(station.side).has(now) { :lose } else { pass }
   }
 
+  // It takes them all in one pass, since a tick may have any number.
+  fn presses(edit self, now: Int, station: Station) -> Size {
+    if not station.takes_press() { return 0 }
+
+    var count = 0
+    for at in @first_line_from(now)..@lines.size {
+      cue = @lines[at].cue
+      if cue.tick > now { break }
+      if cue.side == station.side and cue.fault == :press and @marks[at] == :waiting {
+        @marks[at] = :acted
+        count += 1
+      }
+    }
+
+    count
+  }
+
   fn jams(edit self, now: Int, station: Station) -> Bool {
     claim @lines == old @lines and @marks == old @marks
     claim result == is_jammed(@lines, station.side, now)
@@ -163,13 +180,18 @@ fn Player.next_line(self, now: Int, side: Side, is_wanted: fn(Fault) -> Bool) ->
     not (@is_waiting(at, now, side) and is_wanted(@lines[at].cue.fault))
   }
 
-  for at in @lines.partition_point(line => line.cue.tick < now)..@lines.size {
+  for at in @first_line_from(now)..@lines.size {
     cue = @lines[at].cue
     if cue.tick > now { break }
     if cue.side == side and @marks[at] == :waiting and is_wanted(cue.fault) { return at }
   }
 
   none
+}
+
+// Where the lines for tick `now` and later begin.
+fn Player.first_line_from(self, now: Int) -> Size {
+  @lines.partition_point(line => line.cue.tick < now)
 }
 
 // The numbers of the lines that haven't acted in full, in rising order.

@@ -55,6 +55,38 @@ test "a step's crash follows its gate's move, even if the step does nothing" {
   expect last_tick_at_lower("ticks 4\n4 lower crash {point}") == [:moved(2), :crashed]
 }
 
+// With no faults, the upper side lets go in its step of tick 2, and holds again from tick 13. The
+// lower side holds from tick 3 until its step of tick 12.
+test "a press is carried out just while its side holds, and otherwise changes nothing" {
+  tick = each(1..=14)
+  side = each(Side.all)
+  holder: Side = if 3 <= tick <= 12 { :lower } else { :upper }
+  (journal, unmet_lines) = played(parse("ticks 30\n{tick} {side.name} open"))
+  if side == holder {
+    expect unmet_lines == [] and journal.has(:at(side, :pressed))
+  } else {
+    expect unmet_lines == [2] and journal == played(parse("ticks 30")).0
+  }
+}
+
+test "neither side takes a press while a grant is on its way, or is saved and not yet sent" {
+  expect unmet("ticks 5\n3 lower cut\n4 upper open\n4 lower open") == [3, 4]
+  expect unmet("ticks 3\n2 upper crash before-send\n3 upper start\n3 upper open") == [4]
+}
+
+test "a press comes after a message's crash, and before a step's" {
+  point = each("", "before-save", "before-send", "before-drive")
+  expect unmet("ticks 3\n3 lower open\n3 lower grant 1 crash {point}") == [2]
+  expect last_tick_at_lower("ticks 11\n11 lower crash {point}\n11 lower open")
+    == [:pressed, :ordered(:open), :moved(3), :crashed]
+}
+
+test "a press at the lower side comes before the upper side's step" {
+  (journal, _) = played(parse("ticks 6\n4 upper cut\n6 lower open"))
+  expect journal.last_items(3)
+    == [:at(:lower, :pressed), :at(:lower, :ordered(:open)), :at(:upper, :sent(:grant(1)))]
+}
+
 fn script_of(ticks: Int, cues: [Cue]) -> Script {
   parse("ticks {ticks}\n" + cues.map(cue => cue.line()).join("\n"))
 }

@@ -57,6 +57,8 @@ Recorder is FaultSource {
     chosen
   }
 
+  fn presses(edit self, _now: Int, _station: Station) -> Size { 0 }  // A seed has none.
+
   fn jams(edit self, now: Int, station: Station) -> Bool {
     is_jammed = @faults.jams(now, station)
     if is_jammed and not station.gate.is_at_rest() { @note(now, station, :jam(now)) }

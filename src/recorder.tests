@@ -53,6 +53,7 @@ fn stage_of(cue: Cue) -> Int {
   match cue.fault {
     :start => Int(cue.side)
     :message(_, _) | :cut(_) => 2
+    :press => panic("a seed has no presses")
     :jam(_) => 3 + 2 * Int(cue.side)
     :crash(_) => 4 + 2 * Int(cue.side)
   }

@@ -12,6 +12,7 @@ pub type Fault =
   | cut(last_tick: Int)
   | crash(CrashPoint)
   | start
+  | press
   | message(Message, Fate)
 
 // What one line asks for. A jam or a cut lasts from `tick` to its own last tick.
@@ -27,7 +28,7 @@ pub table Problem | message: LogLine {
   backward_range  | "the range runs backward"
   stray_range     | "only jam and cut take a range of ticks"
   bad_side        | "expected upper or lower"
-  bad_fault       | "expected jam, cut, crash [POINT], start, or grant or ack with a number"
+  bad_fault       | "expected jam, cut, crash [POINT], start, open, or grant or ack with a number"
   bad_fate        | "expected pass, lose, delay T, copy T, crash [POINT] or copy T crash [POINT]"
   bad_point       | "expected before-save, before-send, before-drive or nothing after crash"
   not_later       | "expected a later tick after delay or copy"
@@ -74,6 +75,7 @@ fn parse_cue(words: [Str], ticks: Int) -> Cue {
     ["jam"] => :jam(last_tick)
     ["cut"] => :cut(last_tick)
     ["start"] => :start
+    ["open"] => :press
     ["crash", ..] => :crash(parse_point(words[3..]))
     ["grant", number, ..] => :message(:grant(parse_number(number)), parse_fate(words[4..], tick))
     ["ack", number, ..] => :message(:ack(parse_number(number)), parse_fate(words[4..], tick))
@@ -135,6 +137,7 @@ fn fault_text(fault: Fault) -> Text {
     :cut(_) => "cut"
     :crash(point) => crash_text(point)
     :start => "start"
+    :press => "open"
     :message(message, fate) => "{message_text(message)} {fate_text(fate)}"
   }
 }

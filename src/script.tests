@@ -7,6 +7,7 @@ test fault_of {
   "jam"                              => :jam(5)
   "cut"                              => :cut(5)
   "start"                            => :start
+  "open"                             => :press
   "crash"                            => :crash(:after_all)
   "crash before-save"                => :crash(:before_save)
   "crash before-send"                => :crash(:before_send)
@@ -76,12 +77,16 @@ test problem_with {
   "6-5 upper jam"                         => :backward_range
   "5-6 upper start"                       => :stray_range
   "5-5 upper crash"                       => :stray_range
+  "5-6 upper open"                        => :stray_range
+  "5-5 upper open"                        => :stray_range
   "5-6 upper ack 1 lose"                  => :stray_range
   "5"                                     => :bad_side
   "5 middle jam"                          => :bad_side
   "5 upper"                               => :bad_fault
   "5 upper jam 6"                         => :bad_fault
   "5 upper start now"                     => :bad_fault
+  "5 upper open 9"                        => :bad_fault
+  "5 upper open crash"                    => :bad_fault
   "5 upper grant lose"                    => :bad_fault
   "5 upper grant -1 lose"                 => :bad_fault
   "5 upper grant 1"                       => :bad_fate
@@ -100,7 +105,10 @@ test problem_with {
 
 test "a line is written just as it was read" {
   fates = ["pass", "lose", "delay 6", "copy 99", "crash", "copy 6 crash before-drive"]
-  for line in ["5-9 lower jam", "5 upper jam", "1-20 upper cut", "5 lower cut", "5 lower start"] {
+  for line in [
+    "5-9 lower jam", "5 upper jam", "1-20 upper cut", "5 lower cut", "5 lower start",
+    "5 upper open",
+  ] {
     expect cue_of(line).line() == line
   }
 

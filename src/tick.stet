@@ -36,6 +36,11 @@ pub trait FaultSource {
     claim @is_calm() == (old self).is_calm()
     claim if @is_calm() { result == pass }
 
+  // How many times the keeper presses open.
+  presses(edit self, now: Int, station: Station) -> Size
+    claim @is_calm() == (old self).is_calm()
+    claim if @is_calm() { result == 0 }
+
   jams(edit self, now: Int, station: Station) -> Bool
     claim @is_calm() == (old self).is_calm()
     claim if @is_calm() { not result }
@@ -85,6 +90,8 @@ pub fn FaultSource.run_tick(edit self, edit lock: Lock, now: Int, edit journal: 
 
   prove leaves_offers(old lock, lock)
   @run_network(edit lock, now, edit journal)
+  @run_presses(edit lock, :upper, now, edit journal)
+  @run_presses(edit lock, :lower, now, edit journal)
   prove leaves_offers(old lock, lock)
   prove if @is_calm() { are_running(lock) }
 
@@ -123,6 +130,16 @@ fn FaultSource.restart(edit self, edit lock: Lock, side: Side, now: Int, edit jo
   claim ticks_in(journal) == ticks_in(old journal)
 
   if now == 1 or @starts(now, lock.stations.at(side)) { lock.start(side, edit journal) }
+}
+
+fn FaultSource.run_presses(
+  edit self,
+  edit lock: Lock,
+  side: Side,
+  now: Int,
+  edit journal: Journal,
+) {
+  for _ in 0..@presses(now, lock.stations.at(side)) { lock.press(side, edit journal) }
 }
 
 fn FaultSource.work(edit self, edit lock: Lock, side: Side, now: Int, edit journal: Journal) {
