@@ -482,3 +482,317 @@ test "playing a recording prints just what its run printed" with scenarios {
     }
   })
 }
+
+test "a press turns back a gate that was one tick from shut" with scenarios {
+  text = """
+    # The gate was one tick from shut, and turns back at once.
+    ticks 12
+    12 lower open
+    """
+  stdout = """
+        1  upper  starts from its record: holding 0
+        1  lower  starts from its record: waiting 0
+        1  upper  orders its gate to close
+        2  upper  saves its record: offering 1
+        2  upper  sends grant 1
+        3  lower  receives grant 1
+        3  lower  saves its record: holding 1
+        3  lower  sends ack 1
+        3  lower  orders its gate to open
+        3  lower  gate is 1/3 open
+        4  upper  receives ack 1
+        4  upper  saves its record: waiting 1
+        4  lower  gate is 2/3 open
+        5  lower  gate is fully open
+        9  lower  orders its gate to close
+       10  lower  gate is 2/3 open
+       11  lower  gate is 1/3 open
+       12  lower  the keeper presses open
+       12  lower  orders its gate to open
+       12  lower  gate is 2/3 open
+       13  --- the faults stop ---
+       13  lower  gate is fully open
+       17  lower  orders its gate to close
+       18  lower  gate is 2/3 open
+       19  lower  gate is 1/3 open
+       20  lower  gate is shut
+       20  lower  saves its record: offering 2
+       20  lower  sends grant 2
+       21  upper  receives grant 2
+       21  upper  saves its record: holding 2
+       21  upper  sends ack 2
+       21  upper  orders its gate to open
+       21  upper  gate is 1/3 open
+       22  lower  receives ack 2
+       22  lower  saves its record: waiting 2
+       22  upper  gate is 2/3 open
+       23  upper  gate is fully open
+
+    handovers   2
+    messages    4 sent, 0 lost, 0 delayed, 0 repeated
+    crashes     0
+    old grants  0 refused
+    recovery    within 11 ticks of the faults stopping
+    The two gates were never open together.
+
+    """
+  with_tool(() => expect play_file(text) == CommandResult { stdout })
+}
+
+test "a jammed gate obeys a press once it's free" with scenarios {
+  text = """
+    # A boat is caught in the closing gate.
+    ticks 11
+    11 lower open
+    11 lower jam
+    """
+  stdout = """
+        1  upper  starts from its record: holding 0
+        1  lower  starts from its record: waiting 0
+        1  upper  orders its gate to close
+        2  upper  saves its record: offering 1
+        2  upper  sends grant 1
+        3  lower  receives grant 1
+        3  lower  saves its record: holding 1
+        3  lower  sends ack 1
+        3  lower  orders its gate to open
+        3  lower  gate is 1/3 open
+        4  upper  receives ack 1
+        4  upper  saves its record: waiting 1
+        4  lower  gate is 2/3 open
+        5  lower  gate is fully open
+        9  lower  orders its gate to close
+       10  lower  gate is 2/3 open
+       11  lower  the keeper presses open
+       11  lower  orders its gate to open
+       12  --- the faults stop ---
+       12  lower  gate is fully open
+       16  lower  orders its gate to close
+       17  lower  gate is 2/3 open
+       18  lower  gate is 1/3 open
+       19  lower  gate is shut
+       19  lower  saves its record: offering 2
+       19  lower  sends grant 2
+       20  upper  receives grant 2
+       20  upper  saves its record: holding 2
+       20  upper  sends ack 2
+       20  upper  orders its gate to open
+       20  upper  gate is 1/3 open
+       21  lower  receives ack 2
+       21  lower  saves its record: waiting 2
+       21  upper  gate is 2/3 open
+       22  upper  gate is fully open
+
+    handovers   2
+    messages    4 sent, 0 lost, 0 delayed, 0 repeated
+    crashes     0
+    old grants  0 refused
+    recovery    within 11 ticks of the faults stopping
+    The two gates were never open together.
+
+    """
+  with_tool(() => expect play_file(text) == CommandResult { stdout })
+}
+
+test "each press is shown, even at a gate that's already open" with scenarios {
+  text = """
+    ticks 9
+    9 lower open
+    9 lower open   # the gate is still fully open
+    3 lower open
+    """
+  stdout = """
+        1  upper  starts from its record: holding 0
+        1  lower  starts from its record: waiting 0
+        1  upper  orders its gate to close
+        2  upper  saves its record: offering 1
+        2  upper  sends grant 1
+        3  lower  receives grant 1
+        3  lower  saves its record: holding 1
+        3  lower  sends ack 1
+        3  lower  orders its gate to open
+        3  lower  the keeper presses open
+        3  lower  orders its gate to open
+        3  lower  gate is 1/3 open
+        4  upper  receives ack 1
+        4  upper  saves its record: waiting 1
+        4  lower  gate is 2/3 open
+        5  lower  gate is fully open
+        9  lower  the keeper presses open
+        9  lower  orders its gate to open
+        9  lower  the keeper presses open
+        9  lower  orders its gate to open
+       10  --- the faults stop ---
+       13  lower  orders its gate to close
+       14  lower  gate is 2/3 open
+       15  lower  gate is 1/3 open
+       16  lower  gate is shut
+       16  lower  saves its record: offering 2
+       16  lower  sends grant 2
+       17  upper  receives grant 2
+       17  upper  saves its record: holding 2
+       17  upper  sends ack 2
+       17  upper  orders its gate to open
+       17  upper  gate is 1/3 open
+       18  lower  receives ack 2
+       18  lower  saves its record: waiting 2
+       18  upper  gate is 2/3 open
+       19  upper  gate is fully open
+
+    handovers   2
+    messages    4 sent, 0 lost, 0 delayed, 0 repeated
+    crashes     0
+    old grants  0 refused
+    recovery    within 10 ticks of the faults stopping
+    The two gates were never open together.
+
+    """
+  with_tool(() => expect run_command("play -", input: text) == CommandResult { stdout })
+}
+
+test "a crash forgets a press, and a controller that's down takes none" with scenarios {
+  text = """
+    # A crash forgets the press, and a controller that's down takes none.
+    ticks 13
+    10 lower crash
+    10 lower open
+    11 lower open
+    13 lower start
+    """
+  stdout = """
+        1  upper  starts from its record: holding 0
+        1  lower  starts from its record: waiting 0
+        1  upper  orders its gate to close
+        2  upper  saves its record: offering 1
+        2  upper  sends grant 1
+        3  lower  receives grant 1
+        3  lower  saves its record: holding 1
+        3  lower  sends ack 1
+        3  lower  orders its gate to open
+        3  lower  gate is 1/3 open
+        4  upper  receives ack 1
+        4  upper  saves its record: waiting 1
+        4  lower  gate is 2/3 open
+        5  lower  gate is fully open
+        9  lower  orders its gate to close
+       10  lower  the keeper presses open
+       10  lower  orders its gate to open
+       10  lower  CRASHES
+       13  lower  starts from its record: holding 1
+       13  lower  orders its gate to close
+       14  --- the faults stop ---
+       14  lower  gate is 2/3 open
+       15  lower  gate is 1/3 open
+       16  lower  gate is shut
+       16  lower  saves its record: offering 2
+       16  lower  sends grant 2
+       17  upper  receives grant 2
+       17  upper  saves its record: holding 2
+       17  upper  sends ack 2
+       17  upper  orders its gate to open
+       17  upper  gate is 1/3 open
+       18  lower  receives ack 2
+       18  lower  saves its record: waiting 2
+       18  upper  gate is 2/3 open
+       19  upper  gate is fully open
+
+    handovers   2
+    messages    4 sent, 0 lost, 0 delayed, 0 repeated
+    crashes     1
+    old grants  0 refused
+    recovery    within 6 ticks of the faults stopping
+    The two gates were never open together.
+    line 5 is unmet
+
+    """
+  with_tool(() => expect play_file(text) == CommandResult { exit_code: 3, stdout })
+}
+
+test "a holder that has just restarted takes a press" with scenarios {
+  text = """
+    ticks 8
+    8 lower open
+    8 lower start
+    6 lower crash
+    """
+  stdout = """
+        1  upper  starts from its record: holding 0
+        1  lower  starts from its record: waiting 0
+        1  upper  orders its gate to close
+        2  upper  saves its record: offering 1
+        2  upper  sends grant 1
+        3  lower  receives grant 1
+        3  lower  saves its record: holding 1
+        3  lower  sends ack 1
+        3  lower  orders its gate to open
+        3  lower  gate is 1/3 open
+        4  upper  receives ack 1
+        4  upper  saves its record: waiting 1
+        4  lower  gate is 2/3 open
+        5  lower  gate is fully open
+        6  lower  CRASHES
+        8  lower  starts from its record: holding 1
+        8  lower  the keeper presses open
+        8  lower  orders its gate to open
+        9  --- the faults stop ---
+       12  lower  orders its gate to close
+       13  lower  gate is 2/3 open
+       14  lower  gate is 1/3 open
+       15  lower  gate is shut
+       15  lower  saves its record: offering 2
+       15  lower  sends grant 2
+       16  upper  receives grant 2
+       16  upper  saves its record: holding 2
+       16  upper  sends ack 2
+       16  upper  orders its gate to open
+       16  upper  gate is 1/3 open
+       17  lower  receives ack 2
+       17  lower  saves its record: waiting 2
+       17  upper  gate is 2/3 open
+       18  upper  gate is fully open
+
+    handovers   2
+    messages    4 sent, 0 lost, 0 delayed, 0 repeated
+    crashes     1
+    old grants  0 refused
+    recovery    within 10 ticks of the faults stopping
+    The two gates were never open together.
+
+    """
+  with_tool(() => expect play_file(text) == CommandResult { stdout })
+}
+
+test "a press at a shut, jammed gate leaves the longest recovery" with scenarios {
+  text = """
+    ticks 1
+    1 upper open
+    1 upper jam
+    """
+  stdout = """
+    handovers   1
+    messages    2 sent, 0 lost, 0 delayed, 0 repeated
+    crashes     0
+    old grants  0 refused
+    recovery    within 13 ticks of the faults stopping
+    The two gates were never open together.
+
+    """
+  with_tool(() => expect run_command("play - -q", input: text) == CommandResult { stdout })
+}
+
+test "a press with a range or a further word is malformed" with scenarios {
+  with_tool(() => {
+    expect run_command("play -", input: "ticks 10\n6 lower open\n7-8 lower open\n")
+      == refusal("line 3: only jam and cut take a range of ticks")
+    expect play_file("ticks 10\n\n6 lower open 9") == refusal(
+      "line 3: expected jam, cut, crash [POINT], start, open, or grant or ack with a number"
+    )
+  })
+}
+
+test "a press at the shut gate while the other is open shows nothing, and is unmet" with scenarios {
+  with_tool(() => {
+    stdout = play_file("ticks 20").stdout + "line 2 is unmet\n"
+    expect play_file("ticks 20\n6 upper open") == CommandResult { exit_code: 3, stdout }
+  })
+}
