@@ -31,6 +31,14 @@ pub fn Model.tick(edit self, cues: [Cue], now: Int) {
   }
 
   for packet in @due(now) { @arrive(cues, now, packet) }
+  for at, cue in cues {
+    holds = @lock.stations.at(cue.side).saved.standing == :holding
+    if cue.tick == now and cue.fault == :press and @is_running(cue.side) and holds {
+      @lock.press(cue.side, edit @journal)
+      @met.add(at)
+    }
+  }
+
   for side in Side.all { @work(cues, now, side) }
 }
 
@@ -87,6 +95,7 @@ fn Model.work(edit self, cues: [Cue], now: Int, side: Side) {
 // names a message that's due.
 pub fn drawn_cues(seed: Int, ticks: Int) -> List<Cue> {
   var rng = random.new(seed), model = Model {}, cues = List<Cue>()
+  press_percent = [0, 3, 20][seed.floor_mod(3)]  // Frequent presses leave few handovers.
   for now in 1..=ticks {
     for side in Side.all {
       var faults = List<Fault>()
@@ -96,6 +105,7 @@ pub fn drawn_cues(seed: Int, ticks: Int) -> List<Cue> {
         if rng.below(30) == 0 { faults.push(:cut(last)) }
         if rng.below(15) == 0 { faults.push(:crash(drawn_point(edit rng))) }
         if rng.below(4) == 0 { faults.push(:start) }
+        if rng.below(100) < press_percent { faults.push(:press) }
 
         // Some are for a message that's due at the other side, or are one too many.
         for packet in model.due(now) {

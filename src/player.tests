@@ -118,3 +118,37 @@ test "no script breaks a rule, invents a message or slows recovery" (seed: Int, 
 
   expect totals.handovers >= 1 and totals.longest_recovery <= 13
 }
+
+// Checks from the events alone that each press holds its gate open, for just as long as it should.
+// Returns how many of those holds it saw through to their order to close.
+fn check_holds(seed: Int, ticks: Int, side: Side) -> Int {
+  var totals = Totals {}, pressed_at: Int? = none, open_since: Int? = none, holds = 0
+  _ = simulation.play(script_of(ticks, drawn_cues(seed, ticks)), edit totals, seen => {
+    :at(at, event) = seen.entry else return
+    if at != side { return }
+    match event {
+      :pressed => pressed_at = seen.tick
+      :crashed => pressed_at = none
+      :moved(gap) => open_since = if gap == 3 { seen.tick } else { none }
+      :ordered(:close) => if pressed_at.take() is some(press) {
+        expect open_since is some(opened) and seen.tick == max(press, opened) + 4
+        holds += 1
+      }
+      else => {}
+    }
+  })
+
+  holds
+}
+
+test "after a press, the gate stands fully open for 4 ticks, barring a crash" (
+  seed: Int,
+  ticks: u8,
+  side: Side,
+) {
+  _ = check_holds(seed, ticks, side)
+}
+
+test "a long script's presses hold their gates open" {
+  expect check_holds(each(1, 2), 600, each(Side.all)) > 0
+}
