@@ -152,6 +152,10 @@ pub fn Controller.receive(edit self, message: Message) -> Actions {
 
 // Takes a press of the keeper's button. A holder begins its turn again, and any other ignores it.
 pub fn Controller.press(edit self) -> Actions {
+  // It saves nothing and sends nothing, and only a holder moves its gate.
+  claim @record() == (old self).record()
+  claim result == if @record().holds() { Actions { drive: :open } } else { Actions {} }
+
   if not @record().holds() { return Actions {} }
   @phase = :opening
   Actions { drive: :open }

@@ -58,6 +58,8 @@ spec fn has_used(before: Player, after: Player, cue: Cue, mark: Mark) -> Bool {
   }
 }
 
+spec fn acted_count(marks: [Mark]) -> Int { marks.count(mark => mark == :acted) }
+
 pub fn Player.new(take lines: List<Line>) -> Player {
   claim is_permutation(result.lines, old lines) and result.marks.all(mark => mark == :waiting)
 
@@ -85,8 +87,8 @@ fn cuts_at(lines: [Line], side: Side) -> Spans {
   }))
 }
 
-// Each start, crash or fate that it chooses uses up one line that asks for just that, unless it's a
-// cut's loss or a plain arrival. No line is marked in any other way.
+// Each start, press, crash or fate that it chooses uses up one line that asks for just that, unless
+// it's a cut's loss or a plain arrival. No line is marked in any other way.
 pub Player is FaultSource {
   fn starts(edit self, now: Int, station: Station) -> Bool {
     claim @lines == old @lines
@@ -126,6 +128,17 @@ pub Player is FaultSource {
 
   // It takes them all in one pass, since a tick may have any number.
   fn presses(edit self, now: Int, station: Station) -> Size {
+    spec is_taken = station.controller is not none and station.saved.standing == :holding
+    claim @lines == old @lines
+
+    // A running holder uses all of its presses for this tick, and any other controller uses none.
+    claim every at in 0..@lines.size {
+      is_due = (old self).is_waiting(at, now, station.side) and @lines[at].cue.fault == :press
+      @marks[at] == if is_taken and is_due { :acted } else { (old @marks)[at] }
+    }
+
+    claim result == acted_count(@marks) - acted_count(old @marks)
+
     if not station.takes_press() { return 0 }
 
     var count = 0

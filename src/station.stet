@@ -99,6 +99,19 @@ pub fn Station.takes_press(self) -> Bool { @is_running() and @saved.holds() }
 
 // Gives the controller a press. One that it doesn't act on leaves no entry.
 pub fn Station.press(edit self, edit journal: Journal) {
+  // A running holder orders its gate open, and the journal shows just that. Nobody else is
+  // affected.
+  claim @saved == old @saved
+  claim if old @controller is not none and @saved.standing == :holding {
+    @gate == Gate { gap: old @gate.gap, order: :open }
+      and journal == old journal + [:at(@side, :pressed), :at(@side, :ordered(:open))]
+  } else {
+    self == old self and journal == old journal
+  }
+
+  claim shows_change(old self, self, old journal, journal)
+  claim shows_exchange(@side, none, none, old journal, journal)
+
   var running = @controller else return
   actions = running.press()
   if actions.drive is none { return }

@@ -5,6 +5,7 @@ import ./faults { latest_tick }
 import ./gate { travel }
 import ./journal { Journal, ticks_in }
 import ./lock { Lock, is_handed_over, is_turn_of }
+import ./proofs/presses { only_moves_holder }
 import ./proofs/progress {
   are_running, has_delivered, is_opening, is_set_to_open, ticks_to_acceptance,
 }
@@ -139,7 +140,23 @@ fn FaultSource.run_presses(
   now: Int,
   edit journal: Journal,
 ) {
-  for _ in 0..@presses(now, lock.stations.at(side)) { lock.press(side, edit journal) }
+  claim never panics
+  claim @is_calm() == (old self).is_calm()
+  claim is_journaled(old lock, lock, old journal, journal)
+  claim ticks_in(journal) == ticks_in(old journal)
+  claim if @is_calm() { lock == old lock }
+
+  // No press saves or sends anything, or reaches a side that has no authority.
+  claim only_moves_holder(old lock, lock)
+
+  for done in 0..@presses(now, lock.stations.at(side)) {
+    invariant is_journaled(old lock, lock, old journal, journal)
+    invariant ticks_in(journal) == ticks_in(old journal)
+    invariant if done == 0 { lock == old lock }
+    invariant only_moves_holder(old lock, lock)
+
+    lock.press(side, edit journal)
+  }
 }
 
 fn FaultSource.work(edit self, edit lock: Lock, side: Side, now: Int, edit journal: Journal) {
