@@ -16,7 +16,9 @@ pub type Player {
   marks: List<Mark>,  // One for each line.
   jammed: BySide<Spans>,
   cut: BySide<Spans>,
+  has_press: Bool,  // A script with none is spared a search in each tick.
 }
+  claim @has_press == @lines.any(line => line.cue.fault == :press)
   claim @marks.size == @lines.size
   claim every j in 0..@lines.size {
     every i in 0..j { @lines[i].cue.tick <= @lines[j].cue.tick }
@@ -66,7 +68,8 @@ pub fn Player.new(take lines: List<Line>) -> Player {
   lines.sort_by_int(line => line.cue.tick)
   jammed = BySide { upper: jams_at(lines, :upper), lower: jams_at(lines, :lower) }
   cut = BySide { upper: cuts_at(lines, :upper), lower: cuts_at(lines, :lower) }
-  Player { marks: List.filled(lines.size, Mark.waiting), lines, jammed, cut }
+  has_press = lines.any(line => line.cue.fault == :press)
+  Player { marks: List.filled(lines.size, Mark.waiting), lines, jammed, cut, has_press }
 }
 
 fn jams_at(lines: [Line], side: Side) -> Spans {
@@ -139,7 +142,7 @@ pub Player is FaultSource {
 
     claim result == acted_count(@marks) - acted_count(old @marks)
 
-    if not station.takes_press() { return 0 }
+    if not @has_press or not station.takes_press() { return 0 }
 
     var count = 0
     for at in @first_line_from(now)..@lines.size {
