@@ -3,6 +3,7 @@
 import ./controller { Message, Record }
 import ./gate { Gate, travel }
 import ./journal { Journal }
+import ./proofs/presses { adds_no_press, leaves_holds }
 import ./proofs/replay { is_journaled }
 import ./sides { BySide, Side }
 import ./station { CrashPoint, Station }
@@ -125,6 +126,7 @@ pub fn Lock.move_gate(edit self, side: Side, edit journal: Journal) {
 
 pub fn Lock.tick(edit self, side: Side, crash: CrashPoint?, edit journal: Journal) {
   claim is_journaled(old self, self, old journal, journal)
+  claim adds_no_press(old journal, journal)
 
   // While its disk has an offer, each tick of a running controller puts the grant on the network or
   // brings that closer. That goes for one that has just restarted, too.
@@ -144,6 +146,7 @@ pub fn Lock.tick(edit self, side: Side, crash: CrashPoint?, edit journal: Journa
 pub fn Lock.deliver(edit self, at: Int, crash: CrashPoint?, edit journal: Journal) {
   require 0 <= at < @in_flight.size
   claim is_journaled(old self, self, old journal, journal)
+  claim adds_no_press(old journal, journal) and leaves_holds(old self, self)
 
   packet = @in_flight.remove(at)
   sent = @stations.at(packet.to).receive(packet.message, crash, edit journal)

@@ -5,7 +5,10 @@ import ./faults { latest_tick }
 import ./gate { travel }
 import ./journal { Journal, ticks_in }
 import ./lock { Lock, is_handed_over, is_turn_of }
-import ./proofs/presses { only_moves_holder }
+import ./proofs/presses {
+  adds_no_press, begins_holds, hold_of, holds_open, keeps_hold, leaves_holds, only_moves_holder,
+  presses_in,
+}
 import ./proofs/progress {
   are_running, has_delivered, is_opening, is_set_to_open, ticks_to_acceptance,
 }
@@ -63,6 +66,11 @@ pub fn FaultSource.run_tick(edit self, edit lock: Lock, now: Int, edit journal: 
   // In every scenario, a running controller sends its grant again within 4 ticks.
   claim keeps_offering(old lock, lock, :upper) and keeps_offering(old lock, lock, :lower)
 
+  // A press begins a full hold. Short of a crash, that only runs down by a step in each tick that
+  // finds the gate fully open, and the gate stays ordered open until it has run out.
+  claim holds_open(old lock, lock, old journal, journal, :upper)
+  claim holds_open(old lock, lock, old journal, journal, :lower)
+
   // A calm tick brings the next grant's acceptance closer, or sees it accepted.
   claim if @is_calm() {
     if lock.handovers() == (old lock).handovers() {
@@ -91,8 +99,21 @@ pub fn FaultSource.run_tick(edit self, edit lock: Lock, now: Int, edit journal: 
 
   prove leaves_offers(old lock, lock)
   @run_network(edit lock, now, edit journal)
+  prove adds_no_press(old journal, journal)
+  prove hold_of(lock.stations.upper) >= hold_of((old lock).stations.upper)
+    or not lock.stations.upper.is_running()
+  prove leaves_holds(old lock, lock)
   @run_presses(edit lock, :upper, now, edit journal)
   @run_presses(edit lock, :lower, now, edit journal)
+  prove if presses_in(journal, :upper) > presses_in(old journal, :upper) {
+    hold_of(lock.stations.upper) == 5
+  }
+
+  prove if presses_in(journal, :lower) > presses_in(old journal, :lower) {
+    hold_of(lock.stations.lower) == 5
+  }
+
+  prove leaves_holds(old lock, lock)
   prove leaves_offers(old lock, lock)
   prove if @is_calm() { are_running(lock) }
 
@@ -129,6 +150,7 @@ pub fn FaultSource.run_tick(edit self, edit lock: Lock, now: Int, edit journal: 
 fn FaultSource.restart(edit self, edit lock: Lock, side: Side, now: Int, edit journal: Journal) {
   claim is_journaled(old lock, lock, old journal, journal)
   claim ticks_in(journal) == ticks_in(old journal)
+  claim adds_no_press(old journal, journal) and leaves_holds(old lock, lock)
 
   if now == 1 or @starts(now, lock.stations.at(side)) { lock.start(side, edit journal) }
 }
@@ -148,12 +170,14 @@ fn FaultSource.run_presses(
 
   // No press saves or sends anything, or reaches a side that has no authority.
   claim only_moves_holder(old lock, lock)
+  claim begins_holds(old lock, lock, old journal, journal)
 
   for done in 0..@presses(now, lock.stations.at(side)) {
     invariant is_journaled(old lock, lock, old journal, journal)
     invariant ticks_in(journal) == ticks_in(old journal)
     invariant if done == 0 { lock == old lock }
     invariant only_moves_holder(old lock, lock)
+    invariant begins_holds(old lock, lock, old journal, journal)
 
     lock.press(side, edit journal)
   }
@@ -175,6 +199,10 @@ fn FaultSource.work(edit self, edit lock: Lock, side: Side, now: Int, edit journ
 
   // No fault short of a crash keeps the controller from its tick.
   claim keeps_offering(old lock, lock, side)
+
+  // Nor does one cut a hold short.
+  claim keeps_hold(hold_of((old lock).stations.at(side)), lock.stations.at(side))
+  claim adds_no_press(old journal, journal)
 
   // In calm, the side whose turn it is brings its grant's acceptance closer, unless the grant is
   // already on its way. The other side doesn't put that off.
@@ -210,6 +238,7 @@ fn FaultSource.run_network(edit self, edit lock: Lock, now: Int, edit journal: J
   claim ticks_in(journal) == ticks_in(old journal)
   claim if is_calm { has_delivered(old lock, lock, packets, now, lock.in_flight) }
   claim leaves_offers(old lock, lock)
+  claim adds_no_press(old journal, journal) and leaves_holds(old lock, lock)
 
   count = lock.in_flight.size
   var at = 0  // The packets before this one stay in flight.
@@ -220,6 +249,7 @@ fn FaultSource.run_network(edit self, edit lock: Lock, now: Int, edit journal: J
     invariant is_journaled(old lock, lock, old journal, journal)
     invariant ticks_in(journal) == ticks_in(old journal)
     invariant leaves_offers(old lock, lock)
+    invariant adds_no_press(old journal, journal) and leaves_holds(old lock, lock)
     invariant 0 <= at and end <= lock.in_flight.size
     invariant if is_calm {
       lock.in_flight[at..end] == packets[done..]

@@ -1,5 +1,8 @@
 // What a press may change, and what it means for a gate to be held open.
+import ../gate { travel }
+import ../journal { Entry }
 import ../lock { Lock }
+import ../sides { Side }
 import ../station { Station }
 
 // The network and both disks are as they were, and so is all of a side that has no authority.
@@ -11,4 +14,74 @@ pub spec fn only_moves_holder(before: Lock, after: Lock) -> Bool {
 
 spec fn is_same_unless_holding(was: Station, now: Station) -> Bool {
   now.saved == was.saved and (was.saved.standing == :holding or now == was)
+}
+
+pub spec fn presses_in(journal: [Entry], side: Side) -> Int {
+  opaque
+  journal.count(entry => entry == :at(side, :pressed))
+}
+
+// How many of the controller's steps must still find the gate fully open, up to the one that orders
+// it closed. A full hold has 5: the step from which the 4 ticks count, and then one for each.
+pub spec fn hold_of(station: Station) -> Int {
+  opaque
+
+  claim 0 <= result <= 5
+  claim if result > 0 { station.gate.order == :open }
+
+  running = station.controller else return 0
+  if station.gate.order != :open { return 0 }
+  match running.phase {
+    :opening => 5
+    :open(left) if station.gate.gap == travel => left
+    else => 0
+  }
+}
+
+// The rule for a whole tick. A press in it begins a full hold.
+pub spec fn holds_open(
+  before: Lock,
+  after: Lock,
+  earlier: [Entry],
+  journal: [Entry],
+  side: Side,
+) -> Bool {
+  opaque
+  is_pressed = presses_in(journal, side) > presses_in(earlier, side)
+  hold = if is_pressed { 5 } else { hold_of(before.stations.at(side)) }
+  keeps_hold(hold, after.stations.at(side))
+}
+
+// Whether a tick has left all of a hold, less one step if the gate is fully open, or else the
+// controller has crashed.
+pub spec fn keeps_hold(hold: Int, after: Station) -> Bool {
+  step = if after.gate.gap == travel { 1 } else { 0 }
+  not after.is_running() or hold_of(after) >= hold - step
+}
+
+// Whether neither side's hold has got shorter, other than by a crash.
+pub spec fn leaves_holds(before: Lock, after: Lock) -> Bool {
+  opaque
+  leaves_hold(before.stations.upper, after.stations.upper)
+    and leaves_hold(before.stations.lower, after.stations.lower)
+}
+
+pub spec fn leaves_hold(was: Station, now: Station) -> Bool {
+  not now.is_running() or hold_of(now) >= hold_of(was)
+}
+
+pub spec fn adds_no_press(earlier: [Entry], journal: [Entry]) -> Bool {
+  presses_in(journal, :upper) == presses_in(earlier, :upper)
+    and presses_in(journal, :lower) == presses_in(earlier, :lower)
+}
+
+// Whether a side with a new press has a full hold, and any other is as it was.
+pub spec fn begins_holds(before: Lock, after: Lock, earlier: [Entry], journal: [Entry]) -> Bool {
+  every side: Side {
+    if presses_in(journal, side) > presses_in(earlier, side) {
+      hold_of(after.stations.at(side)) == 5
+    } else {
+      after.stations.at(side) == before.stations.at(side)
+    }
+  }
 }
