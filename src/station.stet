@@ -102,8 +102,7 @@ pub fn Station.takes_press(self) -> Bool { @is_running() and @saved.holds() }
 
 // Gives the controller a press. One that it doesn't act on leaves no entry.
 pub fn Station.press(edit self, edit journal: Journal) {
-  // A running holder orders its gate open, and the journal shows just that. Nobody else is
-  // affected.
+  // A running holder orders its gate open, and the journal shows that. Otherwise nothing changes.
   claim @saved == old @saved
   claim if old @controller is not none and @saved.standing == :holding {
     @gate == Gate { gap: old @gate.gap, order: :open }

@@ -99,22 +99,18 @@ pub fn FaultSource.run_tick(edit self, edit lock: Lock, now: Int, edit journal: 
 
   prove leaves_offers(old lock, lock)
   @run_network(edit lock, now, edit journal)
-  prove adds_no_press(old journal, journal)
-  prove hold_of(lock.stations.upper) >= hold_of((old lock).stations.upper)
-    or not lock.stations.upper.is_running()
-  prove leaves_holds(old lock, lock)
+  prove adds_no_press(old journal, journal) and leaves_holds(old lock, lock)
   @run_presses(edit lock, :upper, now, edit journal)
   @run_presses(edit lock, :lower, now, edit journal)
-  prove if presses_in(journal, :upper) > presses_in(old journal, :upper) {
-    hold_of(lock.stations.upper) == 5
-  }
 
-  prove if presses_in(journal, :lower) > presses_in(old journal, :lower) {
-    hold_of(lock.stations.lower) == 5
+  // A side that was pressed has a full hold, and no hold has yet run down.
+  prove every side: Side {
+    if presses_in(journal, side) > presses_in(old journal, side) {
+      hold_of(lock.stations.at(side)) == 5
+    }
   }
 
   prove leaves_holds(old lock, lock)
-  prove leaves_offers(old lock, lock)
   prove if @is_calm() { are_running(lock) }
 
   // If no grant was accepted, then none was about to be, and no ground has been lost.
