@@ -33,3 +33,32 @@ README.md or NOTES.md names the first three, so they look deliberate, but each c
 4. **Only a line feed ends a comment.** In a file whose lines end in a bare carriage return,
    `ticks 5 # c\r1 upper crash\r` plays with no crash and exits with 0. Without the comment, it's
    refused as malformed. Such files are rare, and nothing promises to read them.
+
+## 2027-01-06, at 54aa7b4
+No bug found. This review looked where the one above didn't.
+
+### What was tried
+- The build from before the press (54e3fbe) against this one: `run` and `record` for 1,400 plans, 56
+  sweeps, and about 4,200 scripts without a press, made by trimming, doubling, shuffling and damaging
+  recordings. The only difference was item 1 below.
+- Each of those runs' summaries against a count of its own trace and against `-q`, and each sweep
+  against the totals of its 25 runs.
+- Every choice of up to three lines that has a press, from 113 lines that span a holder's turn. In all
+  183,520 scripts, every press acted or was unmet, and its gate was ordered closed in exactly the
+  right tick unless its controller crashed. Recovery reached 13 ticks and never took more.
+- A recording cut short at every byte, joined to itself, with its lines twice, and replaced while it
+  played. One of 240,000 lines, shuffled but for the order within each tick, still repeated its run.
+- 30 million ticks of `echoes`, `slow` and `storm`, a million seeds, and a pressed gate jammed for 100
+  million ticks. None took over 17 seconds or about 21 MB.
+- 100,000 held-back messages that all come due in one tick. That took 24 seconds, or 39 with a line
+  for each arrival, so it belongs with item 2 above.
+
+### For the owner to decide
+1. **One error's words changed for scripts without a press.** With `ticks 1` and `1 upper opne`, the
+   list of faults on standard error now has `open`. The ticket says that such a script prints what it
+   did before. The line number and exit code are the same, and the new list is the true one. It's the
+   second open question in NOTES.md.
+2. **A recording that's cut short can play as another run, with no warning.** The first 5 lines of
+   `record --seed 3 --ticks 60` give 3 handovers in place of 5, and exit with 0. A cut inside a line
+   can pass too, as when `17 lower crash before-send` becomes `17 lower crash`. Scripts are meant to
+   be trimmed and have no end mark, so `play` can't tell.
