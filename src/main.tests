@@ -153,8 +153,11 @@ test "a breach is reported as a plain sentence, and exits with 1" with scenarios
   })
 }
 
-fn play_file(text: Str, flags: Str = "") -> CommandResult {
-  write_file("faults.txt", "{text}\n")
+fn play_file(text: Str, flags: Str = "") -> CommandResult { play_exactly("{text}\n", flags) }
+
+// Adds no line ending.
+fn play_exactly(text: Str, flags: Str = "") -> CommandResult {
+  write_file("faults.txt", text)
   run_command("play faults.txt {flags}")
 }
 
@@ -795,4 +798,61 @@ test "a press at the shut gate while the other is open shows nothing, and is unm
     stdout = play_file("ticks 20").stdout + "line 2 is unmet\n"
     expect play_file("ticks 20\n6 upper open") == CommandResult { exit_code: 3, stdout }
   })
+}
+
+test "a carriage return ends a comment, and the fault after it is played" with scenarios {
+  text = "ticks 5 # c\r1 upper crash\r"
+  stdout = """
+    handovers   1
+    messages    2 sent, 0 lost, 0 delayed, 0 repeated
+    crashes     1
+    old grants  0 refused
+    recovery    within 5 ticks of the faults stopping
+    The two gates were never open together.
+
+    """
+  with_tool(() => expect play_exactly(text, "-q") == CommandResult { stdout })
+}
+
+test "a script with carriage returns may begin with a comment" with scenarios {
+  text = "# Every line ends in a carriage return.\rticks 8\r\r"
+    + "3 lower grant 1 lose # the first try\r4 upper start\r"
+  stdout = """
+    handovers   2
+    messages    5 sent, 1 lost, 0 delayed, 0 repeated
+    crashes     0
+    old grants  0 refused
+    recovery    within 11 ticks of the faults stopping
+    The two gates were never open together.
+    line 5 is unmet
+
+    """
+  with_tool(
+    () => expect run_command("play - -q", input: text) == CommandResult { exit_code: 3, stdout }
+  )
+}
+
+test "an error's line number counts every kind of line ending" with scenarios {
+  text = "ticks 10\r\n\r3 lower jam\n\r4 lower\rjam\n"
+  with_tool(
+    () => expect play_exactly(text) == refusal(
+      "line 5: expected jam, cut, crash [POINT], start, open, or grant or ack with a number"
+    )
+  )
+}
+
+test "a form feed or a line separator ends no comment" with scenarios {
+  text =
+    "ticks 6\r\n# still a comment:\u{c}1 upper crash\u{2028}2 lower crash\r\n\r\n4 upper start\r\n"
+  stdout = """
+    handovers   2
+    messages    4 sent, 0 lost, 0 delayed, 0 repeated
+    crashes     0
+    old grants  0 refused
+    recovery    within 9 ticks of the faults stopping
+    The two gates were never open together.
+    line 4 is unmet
+
+    """
+  with_tool(() => expect play_exactly(text, "-q") == CommandResult { exit_code: 3, stdout })
 }
