@@ -40,6 +40,49 @@ test "comments, blank lines and extra white space are skipped, and still counted
   }
 }
 
+type Ending = line_feed | carriage_return | both
+type Content = blank | comment | fault | fault_and_comment
+
+fn end_line(edit text: Text, ending: Ending) {
+  text.add(match ending {
+    :carriage_return => "\r"
+    :line_feed if not text.ends_with("\r") => "\n"
+    :line_feed | :both => "\r\n"  // A lone line feed would join the ending before it.
+  })
+}
+
+test "each line is read under its own number, however the lines end" (
+  first_ending: Ending,
+  rows: List<(Content, Ending)>,
+) {
+  var text = "ticks 1 # first", lines = List<Line>()
+  end_line(edit text, first_ending)
+  for at, (content, ending) in rows {
+    if content is :fault | :fault_and_comment {
+      text.add("1 upper start")
+      lines.push(Line { number: at + 2, cue: Cue { tick: 1, side: :upper, fault: :start } })
+    }
+
+    if content is :comment | :fault_and_comment { text.add("# 1 lower jam") }
+    end_line(edit text, ending)
+  }
+
+  expect parse(text) == Script { ticks: 1, lines }
+  expect parse("{text}bad") fails :bad_line(rows.size + 2, :bad_tick)
+}
+
+test "no other byte ends a comment" {
+  for byte in 0..=255 {
+    lines = parse(concat(["ticks 1 #", [u8(byte)], "1 upper jam"])).lines
+    expect lines.size == if byte == 10 or byte == 13 { 1 } else { 0 }
+  }
+}
+
+test "Unicode's other line breaks only separate words" {
+  space = each("\u{b}", "\u{c}", "\u{85}", "\u{2028}", "\u{2029}")
+  expect parse("ticks{space}1 #{space}1 upper jam") == Script { ticks: 1, lines: [] }
+}
+
 test "Unicode's spaces separate words too, and a byte order mark is skipped" {
   expect parse("\u{feff}ticks\u{a0}3\u{b}") == Script { ticks: 3, lines: [] }
 }
