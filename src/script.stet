@@ -37,11 +37,15 @@ pub table Problem | message: LogLine {
 pub type Malformed = empty | bad_line(number: Int, Problem)
 
 const byte_order_mark = "\u{feff}"  // Some editors begin a file with it.
+const line_breaks = ascii_set("\r\n")
 
 // Takes bytes, since a comment needn't be UTF-8.
 pub fn parse(text: [u8]) -> Script {
   var ticks: Int? = none, lines = List<Line>(), number = 0
-  for line in (text.strip_prefix(byte_order_mark) else text).split('\n') {
+  var rest = text.strip_prefix(byte_order_mark) else text
+  while not rest.is_empty() {
+    (line, after) = cut_line(rest)
+    rest = after
     number += 1
     code = line.cut('#').0.utf8_lossy()
     words = unicode.words(code)
@@ -57,6 +61,13 @@ pub fn parse(text: [u8]) -> Script {
   }
 
   Script { ticks: ticks else fail Malformed.empty, lines }
+}
+
+// Returns the first line, and what follows its ending, which is LF, CR or CR LF.
+fn cut_line(text: [u8]) -> ([u8], [u8]) {
+  end = text.find_in(line_breaks) else return (text, [])
+  ending_size = if text[end..].starts_with("\r\n") { 2 } else { 1 }
+  (text[..end], text[end + ending_size..])
 }
 
 fn parse_ticks(words: [Str]) -> Int {
