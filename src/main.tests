@@ -856,3 +856,182 @@ test "a form feed or a line separator ends no comment" with scenarios {
     """
   with_tool(() => expect play_exactly(text, "-q") == CommandResult { exit_code: 3, stdout })
 }
+
+test "a second delay doesn't change a message's place" with scenarios {
+  text = """
+    # Four messages are due at tick 20. A second delay doesn't change a message's place.
+    ticks 20
+    3 lower grant 1 delay 18
+    7 lower grant 1 copy 20
+    8 upper ack 1 delay 20
+    11 lower grant 1 delay 20
+    18 lower grant 1 delay 20
+    20 lower grant 1 lose
+    20 lower grant 1 pass
+    20 lower grant 1 delay 22
+    """
+  stdout = """
+        1  upper  starts from its record: holding 0
+        1  lower  starts from its record: waiting 0
+        1  upper  orders its gate to close
+        2  upper  saves its record: offering 1
+        2  upper  sends grant 1
+        3  lower  (incoming grant 1 is delayed until tick 18)
+        6  upper  sends grant 1
+        7  lower  (incoming grant 1 will come again at tick 20)
+        7  lower  receives grant 1
+        7  lower  saves its record: holding 1
+        7  lower  sends ack 1
+        7  lower  orders its gate to open
+        7  lower  gate is 1/3 open
+        8  upper  (incoming ack 1 is delayed until tick 20)
+        8  lower  gate is 2/3 open
+        9  lower  gate is fully open
+       10  upper  sends grant 1
+       11  lower  (incoming grant 1 is delayed until tick 20)
+       13  lower  orders its gate to close
+       14  upper  sends grant 1
+       14  lower  gate is 2/3 open
+       15  lower  receives grant 1, an old copy
+       15  lower  sends ack 1
+       15  lower  gate is 1/3 open
+       16  upper  receives ack 1
+       16  upper  saves its record: waiting 1
+       16  lower  gate is shut
+       16  lower  saves its record: offering 2
+       16  lower  sends grant 2
+       17  upper  receives grant 2
+       17  upper  saves its record: holding 2
+       17  upper  sends ack 2
+       17  upper  orders its gate to open
+       17  upper  gate is 1/3 open
+       18  lower  (incoming grant 1 is delayed until tick 20)
+       18  lower  receives ack 2
+       18  lower  saves its record: waiting 2
+       18  upper  gate is 2/3 open
+       19  upper  gate is fully open
+       20  lower  (incoming grant 1 is lost)
+       20  lower  receives grant 1, an old copy
+       20  lower  sends ack 1
+       20  upper  receives ack 1
+       20  lower  (incoming grant 1 is delayed until tick 22)
+       21  --- the faults stop ---
+       21  upper  receives ack 1
+       22  lower  receives grant 1, an old copy
+       22  lower  sends ack 1
+       23  upper  receives ack 1
+       23  upper  orders its gate to close
+       24  upper  gate is 2/3 open
+       25  upper  gate is 1/3 open
+       26  upper  gate is shut
+       26  upper  saves its record: offering 3
+       26  upper  sends grant 3
+       27  lower  receives grant 3
+       27  lower  saves its record: holding 3
+       27  lower  sends ack 3
+       27  lower  orders its gate to open
+       27  lower  gate is 1/3 open
+       28  upper  receives ack 3
+       28  upper  saves its record: waiting 3
+       28  lower  gate is 2/3 open
+       29  lower  gate is fully open
+
+    handovers   3
+    messages    12 sent, 1 lost, 5 delayed, 1 repeated
+    crashes     0
+    old grants  3 refused
+    recovery    within 9 ticks of the faults stopping
+    The two gates were never open together.
+
+    """
+  with_tool(() => expect play_file(text) == CommandResult { stdout })
+}
+
+test "a copy comes after its original, and before the reply" with scenarios {
+  text = """
+    # The grant is older than its copy, and the copy is older than the reply.
+    ticks 14
+    3 lower grant 1 copy 12
+    4 upper ack 1 delay 14
+    7 lower grant 1 delay 14
+    12 lower grant 1 copy 14
+    13 upper ack 1 delay 14
+    13 upper grant 2 delay 14
+    """
+  stdout = """
+        1  upper  starts from its record: holding 0
+        1  lower  starts from its record: waiting 0
+        1  upper  orders its gate to close
+        2  upper  saves its record: offering 1
+        2  upper  sends grant 1
+        3  lower  (incoming grant 1 will come again at tick 12)
+        3  lower  receives grant 1
+        3  lower  saves its record: holding 1
+        3  lower  sends ack 1
+        3  lower  orders its gate to open
+        3  lower  gate is 1/3 open
+        4  upper  (incoming ack 1 is delayed until tick 14)
+        4  lower  gate is 2/3 open
+        5  lower  gate is fully open
+        6  upper  sends grant 1
+        7  lower  (incoming grant 1 is delayed until tick 14)
+        9  lower  orders its gate to close
+       10  upper  sends grant 1
+       10  lower  gate is 2/3 open
+       11  lower  receives grant 1, an old copy
+       11  lower  sends ack 1
+       11  lower  gate is 1/3 open
+       12  lower  (incoming grant 1 will come again at tick 14)
+       12  lower  receives grant 1, an old copy
+       12  lower  sends ack 1
+       12  upper  receives ack 1
+       12  upper  saves its record: waiting 1
+       12  lower  gate is shut
+       12  lower  saves its record: offering 2
+       12  lower  sends grant 2
+       13  upper  (incoming ack 1 is delayed until tick 14)
+       13  upper  (incoming grant 2 is delayed until tick 14)
+       14  upper  receives ack 1
+       14  lower  receives grant 1, an old copy
+       14  lower  sends ack 1
+       14  lower  receives grant 1, an old copy
+       14  lower  sends ack 1
+       14  upper  receives ack 1
+       14  upper  receives grant 2
+       14  upper  saves its record: holding 2
+       14  upper  sends ack 2
+       14  upper  orders its gate to open
+       14  upper  gate is 1/3 open
+       15  --- the faults stop ---
+       15  upper  receives ack 1
+       15  upper  receives ack 1
+       15  lower  receives ack 2
+       15  lower  saves its record: waiting 2
+       15  upper  gate is 2/3 open
+       16  upper  gate is fully open
+       20  upper  orders its gate to close
+       21  upper  gate is 2/3 open
+       22  upper  gate is 1/3 open
+       23  upper  gate is shut
+       23  upper  saves its record: offering 3
+       23  upper  sends grant 3
+       24  lower  receives grant 3
+       24  lower  saves its record: holding 3
+       24  lower  sends ack 3
+       24  lower  orders its gate to open
+       24  lower  gate is 1/3 open
+       25  upper  receives ack 3
+       25  upper  saves its record: waiting 3
+       25  lower  gate is 2/3 open
+       26  lower  gate is fully open
+
+    handovers   3
+    messages    12 sent, 0 lost, 4 delayed, 2 repeated
+    crashes     0
+    old grants  4 refused
+    recovery    within 12 ticks of the faults stopping
+    The two gates were never open together.
+
+    """
+  with_tool(() => expect run_command("play -", input: text) == CommandResult { stdout })
+}
