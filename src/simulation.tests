@@ -1,4 +1,7 @@
-import ./lock { Packet }
+import ./controller { Message }
+import ./model { drawn_cues }
+import ./script { Line }
+import ./sides { Side }
 
 fn totals_of(scenario: Scenario, seed: Int, faulty_ticks: Ticks) -> Totals {
   var totals = Totals {}
@@ -46,27 +49,30 @@ test "a run shows the whole journal of its plan" (scenario: Scenario, seed: Int,
   expect shown == journal
 }
 
+data Awaited { to: Side, message: Message, due: Int }
+
 // Follows each message through a run, as a reader of the trace would. It has to turn up in just the
-// tick that was named for it, or if none was, in the one after it was sent.
+// tick that was named for it, or if none was, in the one after it was sent. Within that tick, it
+// has to come in the order of `awaited`, which is the order of sending and copying.
+fn follow(edit awaited: List<Awaited>, seen: Observation) {
+  expect awaited.all(packet => packet.due >= seen.tick)
+  :at(side, event) = seen.entry else return
+  if event is :received(message) | :missed(message) | :lost(message) | :delayed(message, _) {
+    at = awaited.find_where(packet => packet.due == seen.tick) else panic("no message is due")
+    expect awaited[at] == Awaited { to: side, message, due: seen.tick }
+    if event is :delayed(_, until) { awaited[at].due = until } else { _ = awaited.remove(at) }
+  }
+
+  if event is :sent(message) {
+    awaited.push(Awaited { to: side.other(), message, due: seen.tick + 1 })
+  }
+
+  if event is :copied(message, due) { awaited.push(Awaited { to: side, message, due }) }
+}
+
 fn check_timetable(plan: Plan) {
-  var totals = Totals {}, expected = List<Packet>()
-  run(plan, edit totals, seen => {
-    expect expected.all(packet => packet.due >= seen.tick)
-    :at(side, event) = seen.entry else return
-    if event is :received(message) | :missed(message) | :lost(message) | :delayed(message, _) {
-      packet = Packet { to: side, message, due: seen.tick }
-      expect expected.has(packet)
-      if expected.find(packet) is some(at) { _ = expected.remove(at) }
-    }
-
-    if event is :sent(message) {
-      expected.push(Packet { to: side.other(), message, due: seen.tick + 1 })
-    }
-
-    if event is :delayed(message, due) | :copied(message, due) {
-      expected.push(Packet { to: side, message, due })
-    }
-  })
+  var totals = Totals {}, awaited = List<Awaited>()
+  run(plan, edit totals, seen => follow(edit awaited, seen))
 }
 
 test "every message turns up when it's due" (scenario: Scenario, seed: Int, faulty_ticks: u8) {
@@ -75,6 +81,12 @@ test "every message turns up when it's due" (scenario: Scenario, seed: Int, faul
 
 test "every message of a long run turns up when it's due" {
   check_timetable(Plan { scenario: each(Scenario.all), seed: 1, faulty_ticks: 2000 })
+}
+
+test "a script's messages turn up when they're due, and in order" (seed: Int, ticks: u8) {
+  lines = drawn_cues(seed, ticks).map(cue => Line { number: 0, cue })
+  var totals = Totals {}, awaited = List<Awaited>()
+  _ = play(Script { ticks, lines }, edit totals, seen => follow(edit awaited, seen))
 }
 
 test "a breach is reported with its seed and tick" {
