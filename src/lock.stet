@@ -1,18 +1,15 @@
 // The whole canal lock: two stations, and the network between them. Each method is one thing that
 // can happen, and a caller may choose them in any order, so the claims on Lock cover every run.
-import ./controller { Message, Record }
+import ./controller { Record }
 import ./gate { Gate, travel }
 import ./journal { Journal }
+import ./network { Network, has_sent }
 import ./proofs/presses { adds_no_press, leaves_holds }
 import ./proofs/replay { is_journaled }
 import ./sides { BySide, Side }
 import ./station { CrashPoint, Station }
 
-// `due` is the tick that it's held back until. It's a note for whoever drives the network, and no
-// rule depends on it.
-pub data Packet { to: Side, message: Message, due: Int = 0 }
-
-pub type Lock { pub readonly stations: BySide<Station>, pub readonly in_flight: List<Packet> }
+pub type Lock { pub readonly stations: BySide<Station>, pub readonly network: Network }
   // The two gates are never open together, not even by a crack.
   claim @stations.upper.gate.gap == 0 or @stations.lower.gate.gap == 0
 
@@ -30,12 +27,12 @@ pub type Lock { pub readonly stations: BySide<Station>, pub readonly in_flight: 
     or is_turn_of(@stations.lower.saved, @stations.upper.saved)
 
   // No message is ahead of its sender's disk. That's why an old copy can't pass for a new one.
-  claim every packet in @in_flight {
+  claim every packet in @network.packets() {
     packet.message.number() <= @stations.at(packet.to.other()).saved.number
   }
 
   // While a grant that could still be accepted is on its way, both gates are shut and will stay so.
-  claim every packet in @in_flight {
+  claim every packet in @network.packets() {
     if packet.message is :grant(number) and number > @stations.at(packet.to).saved.number {
       @stations.upper.gate == Gate { gap: 0, order: :close }
         and @stations.lower.gate == Gate { gap: 0, order: :close }
@@ -82,7 +79,7 @@ pub spec fn ticks_to_repeat(station: Station) -> Int {
 pub fn Lock.new() -> Lock {
   upper = Station.new(:upper, Record { standing: :holding, number: 0 })
   lower = Station.new(:lower, Record { standing: :waiting, number: 0 })
-  Lock { stations: BySide { upper, lower }, in_flight: [] }
+  Lock { stations: BySide { upper, lower }, network: Network.new() }
 }
 
 // How many grants have been accepted. They're numbered from 1.
@@ -133,49 +130,50 @@ pub fn Lock.tick(edit self, side: Side, crash: CrashPoint?, edit journal: Journa
   spec before = (old self).stations.at(side)
   claim if before.saved.standing == :offering and before.is_running() and crash is none {
     @stations.at(side).saved == before.saved
-      and (@in_flight
-          == old @in_flight + [Packet { to: side.other(), message: :grant(before.saved.number) }]
+      and (has_sent(old @network, @network, side.other(), :grant(before.saved.number))
         or 1 <= ticks_to_repeat(@stations.at(side)) < ticks_to_repeat(before) <= 4)
   }
 
   sent = @stations.at(side).tick(crash, edit journal)
-  if sent is some(message) { @in_flight.push(Packet { to: side.other(), message }) }
+  if sent is some(message) { @network.send(side.other(), message) }
 }
 
-// `at` is a position in `in_flight`, here and below. New packets go on its end.
+pub fn Lock.release(edit self, now: Int) { @network.release(now) }
+
+// `at` is a position in `network.ready`, here and below.
 pub fn Lock.deliver(edit self, at: Int, crash: CrashPoint?, edit journal: Journal) {
-  require 0 <= at < @in_flight.size
+  require 0 <= at < @network.ready.size
   claim is_journaled(old self, self, old journal, journal)
   claim adds_no_press(old journal, journal) and leaves_holds(old self, self)
 
-  packet = @in_flight.remove(at)
+  packet = @network.remove(at)
   sent = @stations.at(packet.to).receive(packet.message, crash, edit journal)
-  if sent is some(message) { @in_flight.push(Packet { to: packet.to.other(), message }) }
+  if sent is some(message) { @network.send(packet.to.other(), message) }
 }
 
 pub fn Lock.lose(edit self, at: Int, edit journal: Journal) {
-  require 0 <= at < @in_flight.size
+  require 0 <= at < @network.ready.size
   claim is_journaled(old self, self, old journal, journal)
 
-  packet = @in_flight.remove(at)
+  packet = @network.remove(at)
   journal.push(:at(packet.to, :lost(packet.message)))
 }
 
 pub fn Lock.delay(edit self, at: Int, until: Int, edit journal: Journal) {
-  require 0 <= at < @in_flight.size
+  require 0 <= at < @network.ready.size
   claim is_journaled(old self, self, old journal, journal)
 
-  edit packet = @in_flight[at]
-  packet.due = until
+  packet = @network.ready[at]
+  @network.delay(at, until)
   journal.push(:at(packet.to, :delayed(packet.message, until)))
 }
 
 // Adds a copy of a packet, and holds the copy back.
 pub fn Lock.duplicate(edit self, at: Int, until: Int, edit journal: Journal) {
-  require 0 <= at < @in_flight.size
+  require 0 <= at < @network.ready.size
   claim is_journaled(old self, self, old journal, journal)
 
-  packet = Packet { ..@in_flight[at], due: until }
-  @in_flight.push(packet)
+  packet = @network.ready[at]
+  @network.duplicate(at, until)
   journal.push(:at(packet.to, :copied(packet.message, until)))
 }

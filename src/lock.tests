@@ -1,4 +1,5 @@
-import ./steps { Step, take_step }
+import ./network { Packet }
+import ./steps { Step, fetch, in_flight, take_step }
 
 // Runs one side until it has issued its grant.
 fn Lock.finish_turn(edit self, side: Side, edit journal: Journal) {
@@ -15,17 +16,17 @@ test "an old grant doesn't restore authority, even after a restart" {
   lock.start(:lower, edit journal)
   lock.duplicate(0, 99, edit journal)
   lock.deliver(0, none, edit journal)
-  lock.lose(1, edit journal)  // The acknowledgment.
+  lock.lose(fetch(edit lock, 1), edit journal)  // The acknowledgment.
 
   // The lower side gives authority back, and the upper gate starts to open.
   lock.finish_turn(:lower, edit journal)
-  lock.deliver(1, none, edit journal)
+  lock.deliver(fetch(edit lock, 1), none, edit journal)
   lock.move_gate(:upper, edit journal)
 
   lock.crash(:lower, edit journal)
   lock.start(:lower, edit journal)
-  expect lock.in_flight[0] == Packet { to: :lower, message: :grant(1), due: 99 }
-  lock.deliver(0, none, edit journal)
+  expect in_flight(lock)[0] == Packet { to: :lower, message: :grant(1), serial: 2, due: 99 }
+  lock.deliver(fetch(edit lock, 0), none, edit journal)
   lock.move_gate(:lower, edit journal)
   expect lock.stations.lower.saved == Record { standing: :offering, number: 2 }
   expect (lock.stations.upper.gate.gap, lock.stations.lower.gate.gap, lock.handovers()) == (1, 0, 2)
@@ -36,11 +37,11 @@ test "a grant that was saved but never sent goes out after the restart" {
   lock.start(:upper, edit journal)
   lock.tick(:upper, none, edit journal)
   lock.tick(:upper, :before_send, edit journal)
-  expect lock.in_flight.is_empty() and not lock.stations.upper.saved.holds()
+  expect in_flight(lock).is_empty() and not lock.stations.upper.saved.holds()
 
   lock.start(:upper, edit journal)
   lock.tick(:upper, none, edit journal)
-  expect lock.in_flight == [Packet { to: :lower, message: :grant(1) }]
+  expect in_flight(lock) == [Packet { to: :lower, message: :grant(1), serial: 1 }]
 }
 
 test "a delayed packet is overtaken" {
@@ -48,7 +49,7 @@ test "a delayed packet is overtaken" {
   lock.finish_turn(:upper, edit journal)
   lock.delay(0, 50, edit journal)
   for _ in 0..4 { lock.tick(:upper, none, edit journal) }
-  expect lock.in_flight.map(packet => packet.due) == [50, 0]
+  expect in_flight(lock).map(packet => packet.due) == [50, 0]
 }
 
 test "one gate is shut after every step of any history" (steps: List<Step>) {

@@ -2,10 +2,12 @@
 // and shares nothing with the real one but the lock.
 import random
 import ./journal { Journal }
-import ./lock { Lock, Packet }
+import ./lock { Lock }
+import ./network { Packet }
 import ./script { Cue, Fault }
 import ./sides { Side }
 import ./station { CrashPoint }
+import ./steps { in_flight }
 import ./tick { Fate }
 
 pub data Model {
@@ -30,6 +32,7 @@ pub fn Model.tick(edit self, cues: [Cue], now: Int) {
     }
   }
 
+  @lock.release(now)
   for packet in @due(now) { @arrive(cues, now, packet) }
   for at, cue in cues {
     holds = @lock.stations.at(cue.side).saved.standing == :holding
@@ -44,10 +47,12 @@ pub fn Model.tick(edit self, cues: [Cue], now: Int) {
 
 fn Model.is_running(self, side: Side) -> Bool { @lock.stations.at(side).is_running() }
 
-fn Model.due(self, now: Int) -> List<Packet> { @lock.in_flight.filter(packet => packet.due <= now) }
+fn Model.due(self, now: Int) -> List<Packet> {
+  in_flight(@lock).filter(packet => packet.due <= now)
+}
 
 fn Model.arrive(edit self, cues: [Cue], now: Int, packet: Packet) {
-  place = @lock.in_flight.find(packet) else panic("a packet stays put until it's due")
+  place = @lock.network.ready.find(packet) else panic("a packet is ready once it's due")
   for at, cue in cues {
     :message(message, fate) = cue.fault else continue
     if (cue.tick, cue.side, message) != (now, packet.to, packet.message) { continue }

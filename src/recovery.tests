@@ -1,6 +1,6 @@
 import ./controller { Record }
 import ./sides { Side }
-import ./steps { Step, take_step }
+import ./steps { Step, in_flight, take_step }
 
 test "with no faults, the sides take turns" {
   var lock = Lock.new(), journal = Journal()
@@ -39,22 +39,23 @@ test "a handover finishes even if every packet in flight is held back for good" 
   var lock = Lock.new(), journal = Journal()
   lock.start(:upper, edit journal)
   for _ in 0..2 { lock.tick(:upper, none, edit journal) }
-  lock.delay(0, Int.max_value(), edit journal)
 
   var on_time = copy lock
+  lock.delay(0, Int.max_value(), edit journal)
   on_time.delay(0, 3, edit journal)
   expect recover(edit on_time, 2, edit journal) == 3
   expect recover(edit lock, 2, edit journal) == 7
-  expect lock.in_flight.map(packet => packet.due) == [Int.max_value()]
+  expect in_flight(lock).map(packet => packet.due) == [Int.max_value()]
 }
 
 // A tick with no faults, written without Faults.
 fn plain_tick(edit lock: Lock, now: Int, edit journal: Journal) {
   journal.push(:tick)
   for side in Side.all { lock.start(side, edit journal) }
-  arrivals = lock.in_flight.filter(packet => packet.due <= now)
+  arrivals = in_flight(lock).filter(packet => packet.due <= now or lock.network.ready.has(packet))
+  lock.release(now)
   for packet in arrivals {
-    at = lock.in_flight.find(packet) else panic("a packet only leaves when it's delivered")
+    at = lock.network.ready.find(packet) else panic("a packet only leaves when it's delivered")
     lock.deliver(at, none, edit journal)
   }
 
@@ -74,5 +75,6 @@ test "recovery runs as plain ticks do" (steps: List<Step>, now: u8) {
     plain_tick(edit plain_lock, Int(now) + tick, edit plain_journal)
   }
 
-  expect journal == plain_journal and lock == plain_lock
+  expect journal == plain_journal and lock.stations == plain_lock.stations
+  expect in_flight(lock) == in_flight(plain_lock)
 }

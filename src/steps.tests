@@ -1,6 +1,7 @@
 // Lets a test generate any history of a lock.
 import ./journal { Journal }
 import ./lock { Lock }
+import ./network { Packet }
 import ./sides { Side }
 import ./station { CrashPoint }
 
@@ -17,24 +18,41 @@ pub type Step =
   | duplicate(u8, until: u8)
   | work(Side)  // Several steps with no fault, so that short histories get through handovers.
 
+// All the packets on the network, held back or not, in the order that they were sent or copied.
+pub fn in_flight(lock: Lock) -> List<Packet> {
+  (lock.network.ready + lock.network.held.unordered()).sorted_by(packet => packet.serial)
+}
+
+// Makes a packet of `in_flight` ready, and returns the position that Lock's methods know it by.
+pub fn fetch(edit lock: Lock, pick: Int) -> Int {
+  packets = in_flight(lock)
+  packet = packets[pick % packets.size]
+  lock.release(packet.due)
+  lock.network.ready.find(packet) else panic("a packet is ready once it's due")
+}
+
 pub fn take_step(edit lock: Lock, step: Step, edit journal: Journal) {
-  packets = lock.in_flight.size
+  packets = in_flight(lock).size
   match step {
     :start(side) => lock.start(side, edit journal)
     :crash(side) => lock.crash(side, edit journal)
     :press(side) => lock.press(side, edit journal)
     :move_gate(side) => lock.move_gate(side, edit journal)
     :tick(side, crash) => lock.tick(side, crash, edit journal)
-    :deliver(pick, crash) if packets > 0 => lock.deliver(Int(pick) % packets, crash, edit journal)
-    :lose(pick) if packets > 0 => lock.lose(Int(pick) % packets, edit journal)
-    :delay(pick, until) if packets > 0 => lock.delay(Int(pick) % packets, until, edit journal)
+    :deliver(pick, crash) if packets > 0 =>
+      lock.deliver(fetch(edit lock, pick), crash, edit journal)
+    :lose(pick) if packets > 0 => lock.lose(fetch(edit lock, pick), edit journal)
+    :delay(pick, until) if packets > 0 => lock.delay(fetch(edit lock, pick), until, edit journal)
     :duplicate(pick, until) if packets > 0 => {
-      lock.duplicate(Int(pick) % packets, until, edit journal)
+      lock.duplicate(fetch(edit lock, pick), until, edit journal)
     }
     :deliver(_, _) | :lose(_) | :delay(_, _) | :duplicate(_, _) => {}
     :work(side) => {
       lock.start(side, edit journal)
-      if packets > 0 { lock.deliver(packets - 1, none, edit journal) }
+      if packets > 0 {
+        lock.deliver(fetch(edit lock, packets - 1), none, edit journal)
+      }
+
       for _ in 0..4 {
         lock.move_gate(side, edit journal)
         lock.tick(side, none, edit journal)

@@ -98,6 +98,7 @@ pub fn FaultSource.run_tick(edit self, edit lock: Lock, now: Int, edit journal: 
   }
 
   prove leaves_offers(old lock, lock)
+  lock.release(now)
   @run_network(edit lock, now, edit journal)
   prove adds_no_press(old journal, journal) and leaves_holds(old lock, lock)
   @run_presses(edit lock, :upper, now, edit journal)
@@ -162,7 +163,7 @@ fn FaultSource.run_presses(
   claim @is_calm() == (old self).is_calm()
   claim is_journaled(old lock, lock, old journal, journal)
   claim ticks_in(journal) == ticks_in(old journal)
-  claim if @is_calm() { lock == old lock }
+  claim if @is_calm() { identical(lock, old lock) }
 
   // No press saves or sends anything, or reaches a side that has no authority.
   claim only_moves_holder(old lock, lock)
@@ -171,7 +172,7 @@ fn FaultSource.run_presses(
   for done in 0..@presses(now, lock.stations.at(side)) {
     invariant is_journaled(old lock, lock, old journal, journal)
     invariant ticks_in(journal) == ticks_in(old journal)
-    invariant if done == 0 { lock == old lock }
+    invariant if done == 0 { identical(lock, old lock) }
     invariant only_moves_holder(old lock, lock)
     invariant begins_holds(old lock, lock, old journal, journal)
 
@@ -186,7 +187,8 @@ fn FaultSource.work(edit self, edit lock: Lock, side: Side, now: Int, edit journ
   // It leaves the other side and the packets in flight alone.
   claim lock.stations.at(side.other()) == (old lock).stations.at(side.other())
   claim lock.handovers() == (old lock).handovers()
-  claim every packet in (old lock).in_flight { lock.in_flight.has(packet) }
+  claim every packet in (old lock).network.ready { lock.network.ready.has(packet) }
+  claim lock.network.held.items() == (old lock).network.held.items()
 
   // Its record only changes when a holder issues the next grant.
   spec own = (old lock).stations.at(side).saved
@@ -223,47 +225,35 @@ fn FaultSource.work(edit self, edit lock: Lock, side: Side, now: Int, edit journ
   lock.tick(side, @crash(now, lock.stations.at(side)), edit journal)
 }
 
-// Decides the fate of each packet that's due. Replies and copies wait for a later tick.
+// Decides the fate of each ready packet, from the last. Replies and copies wait for a later tick.
 fn FaultSource.run_network(edit self, edit lock: Lock, now: Int, edit journal: Journal) {
-  spec packets = (old lock).in_flight
+  spec packets = (old lock).network.ready
   spec is_calm = (old self).is_calm() and are_running(old lock)
   require now <= latest_tick
   claim never panics
   claim @is_calm() == (old self).is_calm()
   claim is_journaled(old lock, lock, old journal, journal)
   claim ticks_in(journal) == ticks_in(old journal)
-  claim if is_calm { has_delivered(old lock, lock, packets, now, lock.in_flight) }
+  claim if is_calm { has_delivered(old lock, lock, packets, lock.network.ready) }
   claim leaves_offers(old lock, lock)
   claim adds_no_press(old journal, journal) and leaves_holds(old lock, lock)
 
-  count = lock.in_flight.size
-  var at = 0  // The packets before this one stay in flight.
-  for done in 0..count {
-    spec end = at + count - done  // Replies and copies start here.
-
+  for at in reverse 0..lock.network.ready.size {
     invariant @is_calm() == (old self).is_calm()
     invariant is_journaled(old lock, lock, old journal, journal)
     invariant ticks_in(journal) == ticks_in(old journal)
     invariant leaves_offers(old lock, lock)
     invariant adds_no_press(old journal, journal) and leaves_holds(old lock, lock)
-    invariant 0 <= at and end <= lock.in_flight.size
+    invariant at <= lock.network.ready.size
     invariant if is_calm {
-      lock.in_flight[at..end] == packets[done..]
-        and has_delivered(old lock, lock, packets[..done], now, lock.in_flight[end..])
+      lock.network.ready[..at] == packets[..at]
+        and has_delivered(old lock, lock, packets[at..], lock.network.ready[at..])
     }
 
-    packet = lock.in_flight[at]
-    if packet.due > now {
-      at += 1
-      continue
-    }
-
+    packet = lock.network.ready[at]
     match @fate(now, lock.stations.at(packet.to), packet.message) {
       :lose => lock.lose(at, edit journal)
-      :delay(until) => {
-        lock.delay(at, until, edit journal)
-        at += 1
-      }
+      :delay(until) => lock.delay(at, until, edit journal)
       :arrive(again_at, crash) => {
         if again_at is some(until) { lock.duplicate(at, until, edit journal) }
         lock.deliver(at, crash, edit journal)

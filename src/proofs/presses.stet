@@ -7,7 +7,7 @@ import ../station { Station }
 
 // The network and both disks are as they were, and so is all of a side that has no authority.
 pub spec fn only_moves_holder(before: Lock, after: Lock) -> Bool {
-  after.in_flight == before.in_flight
+  identical(after.network, before.network)
     and is_same_unless_holding(before.stations.upper, after.stations.upper)
     and is_same_unless_holding(before.stations.lower, after.stations.lower)
 }

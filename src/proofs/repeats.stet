@@ -1,5 +1,6 @@
 // What it means for a grant to be repeated, whatever the faults.
-import ../lock { Lock, Packet, ticks_to_repeat }
+import ../lock { Lock, ticks_to_repeat }
+import ../network { carries }
 import ../sides { Side }
 import ../station { Station }
 
@@ -13,7 +14,7 @@ pub spec fn keeps_offering(before: Lock, after: Lock, side: Side) -> Bool {
     return true
   }
 
-  after.in_flight.has(Packet { to: side.other(), message: :grant(was.saved.number) })
+  carries(after.network.ready, side.other(), :grant(was.saved.number))
     or 1 <= ticks_to_repeat(now) < ticks_to_repeat(was) <= 4
 }
 

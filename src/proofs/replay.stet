@@ -143,7 +143,7 @@ spec fn unexplained(lock: Lock, journal: [Entry], to: Side, message: Message) ->
 }
 
 spec fn copies_in_flight(lock: Lock, to: Side, message: Message) -> Int {
-  lock.in_flight.count(packet => packet.to == to and packet.message == message)
+  lock.network.packets().count(packet => packet.to == to and packet.message == message)
 }
 
 spec fn copies_shown(journal: [Entry], to: Side, message: Message) -> Int {

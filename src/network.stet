@@ -1,0 +1,75 @@
+// The packets that are on their way. Any number may be held back, so nothing here looks at one of
+// those until it's the next to come due.
+import ./controller { Message, next_number }
+import ./sides { Side }
+
+pub data Packet {
+  to: Side,
+  message: Message,
+  serial: Int,   // Its place in the order of sending and copying.
+  due: Int = 0,  // The tick that it was last held back until.
+}
+
+pub type Network {
+  pub readonly ready: List<Packet> = [],  // They aren't held back. Only `release` orders them.
+  pub readonly held: Heap<Packet> = Heap(),
+  last_serial: Int = 0,
+}
+  claim is_heap(@held.items(), is_due_sooner)
+
+fn is_due_sooner(packet: Packet, other: Packet) -> Bool { packet.due < other.due }
+
+pub spec fn Network.packets(self) -> [Packet] { @ready + @held.items() }
+
+// Whether one of the packets brings this message.
+pub spec fn carries(packets: [Packet], to: Side, message: Message) -> Bool {
+  any packet in packets { packet.to == to and packet.message == message }
+}
+
+// Whether the only change is one more ready packet, which brings this message.
+pub spec fn has_sent(before: Network, after: Network, to: Side, message: Message) -> Bool {
+  after.ready == before.ready + [Packet { to, message, serial: after.last_serial }]
+    and after.held.items() == before.held.items()
+}
+
+pub fn Network.new() -> Network { Network {} }
+
+pub fn Network.send(edit self, to: Side, message: Message) {
+  @last_serial = next_number(@last_serial)
+  @ready.push(Packet { to, message, serial: @last_serial })
+}
+
+// Makes ready each packet that's due by tick `now`. It leaves the oldest last, so that a caller who
+// works backward can remove each one without moving those that are still to come.
+pub fn Network.release(edit self, now: Int) {
+  while @held.peek() is some(packet) and packet.due <= now {
+    @ready.push(packet)
+    @held.pop(is_due_sooner)
+  }
+
+  if @ready.size > 1 {
+    @ready.sort_with((packet, other) => packet.serial > other.serial)
+  }
+}
+
+// `at` is a position in `ready`, here and below. The last packet there fills the gap.
+pub fn Network.remove(edit self, at: Int) -> Packet {
+  require 0 <= at < @ready.size
+
+  @ready.swap_remove(at)
+}
+
+pub fn Network.delay(edit self, at: Int, until: Int) {
+  require 0 <= at < @ready.size
+
+  packet = @remove(at)
+  @held.push(Packet { ..packet, due: until }, is_due_sooner)
+}
+
+// Adds a copy of a packet, and holds the copy back.
+pub fn Network.duplicate(edit self, at: Int, until: Int) {
+  require 0 <= at < @ready.size
+
+  @last_serial = next_number(@last_serial)
+  @held.push(Packet { ..@ready[at], serial: @last_serial, due: until }, is_due_sooner)
+}
