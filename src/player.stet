@@ -11,17 +11,43 @@ type Mark =
   | acted
   | fell_short  // It took its message, but its crash found the controller down.
 
+// What a line waits for: its tick, its side, its kind of fault, and its message's number.
+type Occasion = (Int, Int, Int, Int)
+
+fn occasion_of(cue: Cue) -> Occasion {
+  (kind, number) = match cue.fault {
+    :jam(_) | :cut(_) => (0, 0)
+    :start => (1, 0)
+    :message(:grant(number), _) => (2, number)
+    :message(:ack(number), _) => (3, number)
+    :press => (4, 0)
+    :crash(_) => (5, 0)
+  }
+
+  (cue.tick, Int(cue.side), kind, number)
+}
+
+// The positions of one tick's lines are `start..end`.
+data TickLines { tick: Int, start: Size, end: Size }
+
 pub type Player {
-  lines: List<Line>,  // In order of their ticks, and within a tick as they were written.
+  lines: List<Line>,  // In order of their occasions, and within one as they were written.
   marks: List<Mark>,  // One for each line.
   jammed: BySide<Spans>,
   cut: BySide<Spans>,
-  has_press: Bool,  // A script with none is spared a search in each tick.
+  current: TickLines,  // For the last tick that was asked about, so each is only looked up once.
 }
-  claim @has_press == @lines.any(line => line.cue.fault == :press)
   claim @marks.size == @lines.size
+  claim are_in_order(@lines)
+  claim @current.fits(@lines)
+
+  // The lines for one occasion are used from first to last.
   claim every j in 0..@lines.size {
-    every i in 0..j { @lines[i].cue.tick <= @lines[j].cue.tick }
+    every i in 0..j {
+      if occasion_of(@lines[i].cue) == occasion_of(@lines[j].cue) and @marks[i] == :waiting {
+        @marks[j] == :waiting
+      }
+    }
   }
 
   claim every side: Side {
@@ -30,6 +56,17 @@ pub type Player {
         and @cut.at(side).covers(tick) == is_cut(@lines, side, tick)
     }
   }
+
+spec fn are_in_order(lines: [Line]) -> Bool {
+  every j in 0..lines.size {
+    every i in 0..j { occasion_of(lines[i].cue) <= occasion_of(lines[j].cue) }
+  }
+}
+
+spec fn TickLines.fits(self, lines: [Line]) -> Bool {
+  @start <= @end <= lines.size
+    and every at in 0..lines.size { (lines[at].cue.tick == @tick) == (@start <= at < @end) }
+}
 
 spec fn is_jammed(lines: [Line], side: Side, tick: Int) -> Bool {
   any line in lines {
@@ -65,11 +102,11 @@ spec fn acted_count(marks: [Mark]) -> Int { marks.count(mark => mark == :acted) 
 pub fn Player.new(take lines: List<Line>) -> Player {
   claim is_permutation(result.lines, old lines) and result.marks.all(mark => mark == :waiting)
 
-  lines.sort_by_int(line => line.cue.tick)
+  lines.sort_with((line, other) => occasion_of(line.cue) < occasion_of(other.cue))
   jammed = BySide { upper: jams_at(lines, :upper), lower: jams_at(lines, :lower) }
   cut = BySide { upper: cuts_at(lines, :upper), lower: cuts_at(lines, :lower) }
-  has_press = lines.any(line => line.cue.fault == :press)
-  Player { marks: List.filled(lines.size, Mark.waiting), lines, jammed, cut, has_press }
+  current = lines_for(lines, 1)
+  Player { marks: List.filled(lines.size, Mark.waiting), lines, jammed, cut, current }
 }
 
 fn jams_at(lines: [Line], side: Side) -> Spans {
@@ -103,7 +140,7 @@ pub Player is FaultSource {
     }
 
     if station.is_running() { return false }
-    at = @next_line(now, station.side, fault => fault == :start) else return false
+    at = @next_line(now, station.side, :start) else return false
     @marks[at] = :acted
     true
   }
@@ -119,7 +156,7 @@ pub Player is FaultSource {
       has_used(old self, self, cue, :acted)
     }
 
-    found = @next_line(now, station.side, fault => fault is :message(named, _) and named == message)
+    found = @next_line(now, station.side, :message(message, pass))
     if found is some(at) and @lines[at].cue.fault is :message(_, fate) {
       is_too_late = fate is :arrive(_, some(_)) and not station.is_running()
       @marks[at] = if is_too_late { :fell_short } else { :acted }
@@ -142,12 +179,12 @@ pub Player is FaultSource {
 
     claim result == acted_count(@marks) - acted_count(old @marks)
 
-    if not @has_press or not station.takes_press() { return 0 }
+    if not station.takes_press() { return 0 }
 
+    @turn_to(now)
     var count = 0
-    for at in @first_line_from(now)..@lines.size {
+    for at in @current.start..@current.end {
       cue = @lines[at].cue
-      if cue.tick > now { break }
       if cue.side == station.side and cue.fault == :press and @marks[at] == :waiting {
         @marks[at] = :acted
         count += 1
@@ -179,35 +216,49 @@ pub Player is FaultSource {
     }
 
     if not station.is_running() { return none }
-    at = try @next_line(now, station.side, fault => fault is :crash(_))
+    at = try @next_line(now, station.side, :crash(:after_all))
     :crash(point) = @lines[at].cue.fault else panic("the line that was found is a crash")
     @marks[at] = :acted
     point
   }
 }
 
-// Finds the first line that's still waiting for this tick and side, and has a wanted fault.
-fn Player.next_line(self, now: Int, side: Side, is_wanted: fn(Fault) -> Bool) -> Int? {
+// Finds the first line that's still waiting for the same occasion as `like`, whatever its fate or
+// crash point. It only bisects, since a tick may have any number of lines and arrivals.
+fn Player.next_line(edit self, now: Int, side: Side, like: Fault) -> Int? {
+  spec occasion = occasion_of(Cue { tick: now, side, fault: like })
+  claim @lines == old @lines and @marks == old @marks
   claim if result is some(at) {
-    @is_waiting(at, now, side) and is_wanted(@lines[at].cue.fault)
+    @is_waiting(at, now, side) and occasion_of(@lines[at].cue) == occasion
   }
 
   claim every at in 0..(result else @lines.size) {
-    not (@is_waiting(at, now, side) and is_wanted(@lines[at].cue.fault))
+    not (@is_waiting(at, now, side) and occasion_of(@lines[at].cue) == occasion)
   }
 
-  for at in @first_line_from(now)..@lines.size {
-    cue = @lines[at].cue
-    if cue.tick > now { break }
-    if cue.side == side and @marks[at] == :waiting and is_wanted(cue.fault) { return at }
-  }
+  @turn_to(now)
+  TickLines { start, end, .. } = @current
+  if start == end { return none }
 
-  none
+  wanted = occasion_of(Cue { tick: now, side, fault: like })
+  first = start + @lines[start..end].partition_point(line => occasion_of(line.cue) < wanted)
+  past = first + @lines[first..end].partition_point(line => occasion_of(line.cue) == wanted)
+  at = first + @marks[first..past].partition_point(mark => mark != :waiting)
+  if at < past { at } else { none }
 }
 
-// Where the lines for tick `now` and later begin.
-fn Player.first_line_from(self, now: Int) -> Size {
-  @lines.partition_point(line => line.cue.tick < now)
+fn Player.turn_to(edit self, now: Int) {
+  if @current.tick != now { @current = lines_for(@lines, now) }
+}
+
+fn lines_for(lines: [Line], tick: Int) -> TickLines {
+  claim if are_in_order(lines) { result.fits(lines) }
+  claim result.tick == tick
+
+  start = lines.partition_point(line => line.cue.tick < tick)
+  var end = start
+  while end < lines.size and lines[end].cue.tick == tick { end += 1 }
+  TickLines { tick, start, end }
 }
 
 // The numbers of the lines that haven't acted in full, in rising order.
