@@ -163,5 +163,5 @@ pub fn Controller.press(edit self) -> Actions {
 
 // A number must never be used twice, so this stops sooner than wrap around.
 pub fn next_number(number: Int) -> Int {
-  number.checked_add(1) else panic("the numbers are used up")
+  number.checked_add(1) else panic("the grant numbers are used up")
 }

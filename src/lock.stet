@@ -135,7 +135,7 @@ pub fn Lock.tick(edit self, side: Side, crash: CrashPoint?, edit journal: Journa
   }
 
   sent = @stations.at(side).tick(crash, edit journal)
-  if sent is some(message) { @network.send(side.other(), message) }
+  if sent is some(message) { @network.send(side.other(), message, journal.size) }
 }
 
 pub fn Lock.release(edit self, now: Int) { @network.release(now) }
@@ -148,7 +148,7 @@ pub fn Lock.deliver(edit self, at: Int, crash: CrashPoint?, edit journal: Journa
 
   packet = @network.remove(at)
   sent = @stations.at(packet.to).receive(packet.message, crash, edit journal)
-  if sent is some(message) { @network.send(packet.to.other(), message) }
+  if sent is some(message) { @network.send(packet.to.other(), message, journal.size) }
 }
 
 pub fn Lock.lose(edit self, at: Int, edit journal: Journal) {
@@ -174,6 +174,6 @@ pub fn Lock.duplicate(edit self, at: Int, until: Int, edit journal: Journal) {
   claim is_journaled(old self, self, old journal, journal)
 
   packet = @network.ready[at]
-  @network.duplicate(at, until)
   journal.push(:at(packet.to, :copied(packet.message, until)))
+  @network.duplicate(at, until, journal.size)
 }

@@ -1,4 +1,4 @@
-import ./network { Packet }
+import ./controller { Message }
 import ./steps { Step, fetch, in_flight, take_step }
 
 // Runs one side until it has issued its grant.
@@ -8,6 +8,10 @@ fn Lock.finish_turn(edit self, side: Side, edit journal: Journal) {
     @move_gate(side, edit journal)
     @tick(side, none, edit journal)
   }
+}
+
+fn Lock.timetable(self) -> List<(Side, Message, Int)> {
+  in_flight(self).map(packet => (packet.to, packet.message, packet.due))
 }
 
 test "an old grant doesn't restore authority, even after a restart" {
@@ -25,7 +29,7 @@ test "an old grant doesn't restore authority, even after a restart" {
 
   lock.crash(:lower, edit journal)
   lock.start(:lower, edit journal)
-  expect in_flight(lock)[0] == Packet { to: :lower, message: :grant(1), serial: 2, due: 99 }
+  expect lock.timetable()[0] == (:lower, :grant(1), 99)
   lock.deliver(fetch(edit lock, 0), none, edit journal)
   lock.move_gate(:lower, edit journal)
   expect lock.stations.lower.saved == Record { standing: :offering, number: 2 }
@@ -41,7 +45,7 @@ test "a grant that was saved but never sent goes out after the restart" {
 
   lock.start(:upper, edit journal)
   lock.tick(:upper, none, edit journal)
-  expect in_flight(lock) == [Packet { to: :lower, message: :grant(1), serial: 1 }]
+  expect lock.timetable() == [(:lower, :grant(1), 0)]
 }
 
 test "a delayed packet is overtaken" {

@@ -1,19 +1,20 @@
 // The packets that are on their way. Any number may be held back, so nothing here looks at one of
 // those until it's the next to come due.
-import ./controller { Message, next_number }
+import ./controller { Message }
 import ./sides { Side }
 
-pub data Packet {
-  to: Side,
-  message: Message,
-  serial: Int,   // Its place in the order of sending and copying.
-  due: Int = 0,  // The tick that it was last held back until.
-}
+// When a packet was sent or copied: the tick, and how long the journal had grown within it.
+pub data Stamp { tick: Int, entries: Size }
+
+pub Stamp is Ordered
+
+// `due` is the tick that it was last held back until.
+pub data Packet { to: Side, message: Message, stamp: Stamp, due: Int = 0 }
 
 pub type Network {
   pub readonly ready: List<Packet> = [],  // They aren't held back. Only `release` orders them.
   pub readonly held: Heap<Packet> = Heap(),
-  last_serial: Int = 0,
+  pub readonly tick: Int = 0,  // The tick of the last release.
 }
   claim is_heap(@held.items(), is_due_sooner)
 
@@ -28,27 +29,28 @@ pub spec fn carries(packets: [Packet], to: Side, message: Message) -> Bool {
 
 // Whether the only change is one more ready packet, which brings this message.
 pub spec fn has_sent(before: Network, after: Network, to: Side, message: Message) -> Bool {
-  after.ready == before.ready + [Packet { to, message, serial: after.last_serial }]
+  sent = after.ready.last() else return false
+  after.ready == before.ready + [Packet { to, message, stamp: sent.stamp }]
     and after.held.items() == before.held.items()
 }
 
 pub fn Network.new() -> Network { Network {} }
 
-pub fn Network.send(edit self, to: Side, message: Message) {
-  @last_serial = next_number(@last_serial)
-  @ready.push(Packet { to, message, serial: @last_serial })
+pub fn Network.send(edit self, to: Side, message: Message, entries: Size) {
+  @ready.push(Packet { to, message, stamp: Stamp { tick: @tick, entries } })
 }
 
 // Makes ready each packet that's due by tick `now`. It leaves the oldest last, so that a caller who
 // works backward can remove each one without moving those that are still to come.
 pub fn Network.release(edit self, now: Int) {
+  @tick = now
   while @held.peek() is some(packet) and packet.due <= now {
     @ready.push(packet)
     @held.pop(is_due_sooner)
   }
 
   if @ready.size > 1 {
-    @ready.sort_with((packet, other) => packet.serial > other.serial)
+    @ready.sort_with((packet, other) => packet.stamp > other.stamp)
   }
 }
 
@@ -67,9 +69,11 @@ pub fn Network.delay(edit self, at: Int, until: Int) {
 }
 
 // Adds a copy of a packet, and holds the copy back.
-pub fn Network.duplicate(edit self, at: Int, until: Int) {
+pub fn Network.duplicate(edit self, at: Int, until: Int, entries: Size) {
   require 0 <= at < @ready.size
 
-  @last_serial = next_number(@last_serial)
-  @held.push(Packet { ..@ready[at], serial: @last_serial, due: until }, is_due_sooner)
+  @held.push(
+    Packet { ..@ready[at], stamp: Stamp { tick: @tick, entries }, due: until },
+    is_due_sooner,
+  )
 }

@@ -20,14 +20,14 @@ pub type Step =
 
 // All the packets on the network, held back or not, in the order that they were sent or copied.
 pub fn in_flight(lock: Lock) -> List<Packet> {
-  (lock.network.ready + lock.network.held.unordered()).sorted_by(packet => packet.serial)
+  (lock.network.ready + lock.network.held.unordered()).sorted_by(packet => packet.stamp)
 }
 
 // Makes a packet of `in_flight` ready, and returns the position that Lock's methods know it by.
 pub fn fetch(edit lock: Lock, pick: Int) -> Int {
   packets = in_flight(lock)
   packet = packets[pick % packets.size]
-  lock.release(packet.due)
+  if not lock.network.ready.has(packet) { lock.release(max(packet.due, lock.network.tick)) }
   lock.network.ready.find(packet) else panic("a packet is ready once it's due")
 }
 
