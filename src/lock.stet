@@ -145,6 +145,7 @@ pub fn Lock.deliver(edit self, at: Int, crash: CrashPoint?, edit journal: Journa
   require 0 <= at < @network.ready.size
   claim is_journaled(old self, self, old journal, journal)
   claim adds_no_press(old journal, journal) and leaves_holds(old self, self)
+  claim @network.ready.size >= old @network.ready.size - 1
 
   packet = @network.remove(at)
   sent = @stations.at(packet.to).receive(packet.message, crash, edit journal)
@@ -154,6 +155,7 @@ pub fn Lock.deliver(edit self, at: Int, crash: CrashPoint?, edit journal: Journa
 pub fn Lock.lose(edit self, at: Int, edit journal: Journal) {
   require 0 <= at < @network.ready.size
   claim is_journaled(old self, self, old journal, journal)
+  claim adds_no_press(old journal, journal)
 
   packet = @network.remove(at)
   journal.push(:at(packet.to, :lost(packet.message)))
@@ -162,6 +164,7 @@ pub fn Lock.lose(edit self, at: Int, edit journal: Journal) {
 pub fn Lock.delay(edit self, at: Int, until: Int, edit journal: Journal) {
   require 0 <= at < @network.ready.size
   claim is_journaled(old self, self, old journal, journal)
+  claim adds_no_press(old journal, journal)
 
   packet = @network.ready[at]
   @network.delay(at, until)
@@ -172,6 +175,7 @@ pub fn Lock.delay(edit self, at: Int, until: Int, edit journal: Journal) {
 pub fn Lock.duplicate(edit self, at: Int, until: Int, edit journal: Journal) {
   require 0 <= at < @network.ready.size
   claim is_journaled(old self, self, old journal, journal)
+  claim adds_no_press(old journal, journal)
 
   packet = @network.ready[at]
   journal.push(:at(packet.to, :copied(packet.message, until)))

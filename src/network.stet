@@ -3,7 +3,8 @@
 import ./controller { Message }
 import ./sides { Side }
 
-// When a packet was sent or copied: the tick, and how long the journal had grown within it.
+// When a packet was sent or copied: the tick, and the journal's length just then. Each send and
+// each copy adds an entry, so a later packet has a higher stamp.
 pub data Stamp { tick: Int, entries: Size }
 
 pub Stamp is Ordered
@@ -22,6 +23,36 @@ fn is_due_sooner(packet: Packet, other: Packet) -> Bool { packet.due < other.due
 
 pub spec fn Network.packets(self) -> [Packet] { @ready + @held.items() }
 
+pub spec fn Network.copies(self, to: Side, message: Message) -> Int {
+  opaque
+
+  claim result >= 0
+
+  @packets().count(packet => packet.to == to and packet.message == message)
+}
+
+// Whether this message has `count` more copies on their way, and every other has as many as it had.
+spec fn adds_copies(
+  before: Network,
+  after: Network,
+  to: Side,
+  message: Message,
+  count: Int,
+) -> Bool {
+  every side: Side {
+    every named: Message {
+      added = if side == to and named == message { count } else { 0 }
+      after.copies(side, named) == before.copies(side, named) + added
+    }
+  }
+}
+
+spec fn keeps_copies(before: Network, after: Network) -> Bool {
+  every to: Side {
+    every message: Message { after.copies(to, message) == before.copies(to, message) }
+  }
+}
+
 // Whether one of the packets brings this message.
 pub spec fn carries(packets: [Packet], to: Side, message: Message) -> Bool {
   any packet in packets { packet.to == to and packet.message == message }
@@ -36,15 +67,36 @@ pub spec fn has_sent(before: Network, after: Network, to: Side, message: Message
 
 pub fn Network.new() -> Network { Network {} }
 
+// `entries` is the journal's length, here and below.
 pub fn Network.send(edit self, to: Side, message: Message, entries: Size) {
+  claim adds_copies(old self, self, to, message, 1)
+
   @ready.push(Packet { to, message, stamp: Stamp { tick: @tick, entries } })
 }
 
 // Makes ready each packet that's due by tick `now`. It leaves the oldest last, so that a caller who
 // works backward can remove each one without moving those that are still to come.
 pub fn Network.release(edit self, now: Int) {
+  claim terminates
+  claim never panics
+
+  // No packet is lost or invented, and none is released early or late.
+  claim is_permutation(@packets(), (old self).packets())
+  claim keeps_copies(old self, self)
+  claim every packet in old @ready { @ready.has(packet) }
+  claim every packet in @ready { packet.due <= now or (old @ready).has(packet) }
+  claim every packet in @held.items() { packet.due > now }
+
+  claim every at in 1..@ready.size { @ready[at - 1].stamp >= @ready[at].stamp }
+
   @tick = now
   while @held.peek() is some(packet) and packet.due <= now {
+    invariant is_heap(@held.items(), is_due_sooner)
+    invariant is_permutation(@ready + @held.items(), (old self).packets())
+    invariant (old @ready).is_prefix_of(@ready)
+    invariant every each in @ready { each.due <= now or (old @ready).has(each) }
+    decreases @held.size
+
     @ready.push(packet)
     @held.pop(is_due_sooner)
   }
@@ -57,12 +109,15 @@ pub fn Network.release(edit self, now: Int) {
 // `at` is a position in `ready`, here and below. The last packet there fills the gap.
 pub fn Network.remove(edit self, at: Int) -> Packet {
   require 0 <= at < @ready.size
+  claim result == (old @ready)[at] and @ready.size == old @ready.size - 1
+  claim adds_copies(old self, self, result.to, result.message, -1)
 
   @ready.swap_remove(at)
 }
 
 pub fn Network.delay(edit self, at: Int, until: Int) {
   require 0 <= at < @ready.size
+  claim keeps_copies(old self, self)
 
   packet = @remove(at)
   @held.push(Packet { ..packet, due: until }, is_due_sooner)
@@ -71,6 +126,7 @@ pub fn Network.delay(edit self, at: Int, until: Int) {
 // Adds a copy of a packet, and holds the copy back.
 pub fn Network.duplicate(edit self, at: Int, until: Int, entries: Size) {
   require 0 <= at < @ready.size
+  claim adds_copies(old self, self, @ready[at].to, @ready[at].message, 1)
 
   @held.push(
     Packet { ..@ready[at], stamp: Stamp { tick: @tick, entries }, due: until },

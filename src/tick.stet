@@ -98,7 +98,13 @@ pub fn FaultSource.run_tick(edit self, edit lock: Lock, now: Int, edit journal: 
   }
 
   prove leaves_offers(old lock, lock)
+  spec started = lock
   lock.release(now)
+  prove is_journaled(started, lock, journal, journal)
+  prove is_journaled(old lock, lock, old journal, journal)
+  prove leaves_offers(old lock, lock) and leaves_holds(old lock, lock)
+  prove if @is_calm() { ticks_to_acceptance(lock) <= ticks_to_acceptance(old lock) }
+  prove if is_opening(old lock) { is_opening(lock) }
   @run_network(edit lock, now, edit journal)
   prove adds_no_press(old journal, journal) and leaves_holds(old lock, lock)
   @run_presses(edit lock, :upper, now, edit journal)
@@ -137,8 +143,12 @@ pub fn FaultSource.run_tick(edit self, edit lock: Lock, now: Int, edit journal: 
   // Nothing so far has put off a repeat, and each side's work sends its grant or brings that
   // closer.
   spec at_work = lock
+  spec pressed = journal
   @work(edit lock, :upper, now, edit journal)
   @work(edit lock, :lower, now, edit journal)
+  prove adds_no_press(pressed, journal)
+  prove keeps_hold(hold_of(at_work.stations.upper), lock.stations.upper)
+  prove keeps_hold(hold_of(at_work.stations.lower), lock.stations.lower)
 
   // The prover needs this for the lower side alone, which has more steps before its own.
   proof offers_add_up(old lock, at_work, lock, :lower)
@@ -202,6 +212,9 @@ fn FaultSource.work(edit self, edit lock: Lock, side: Side, now: Int, edit journ
   claim keeps_hold(hold_of((old lock).stations.at(side)), lock.stations.at(side))
   claim adds_no_press(old journal, journal)
 
+  // A controller that's down stays down.
+  claim if lock.stations.at(side).is_running() { (old lock).stations.at(side).is_running() }
+
   // In calm, the side whose turn it is brings its grant's acceptance closer, unless the grant is
   // already on its way. The other side doesn't put that off.
   spec other = (old lock).stations.at(side.other()).saved
@@ -256,7 +269,12 @@ fn FaultSource.run_network(edit self, edit lock: Lock, now: Int, edit journal: J
       :delay(until) => lock.delay(at, until, edit journal)
       :arrive(again_at, crash) => {
         if again_at is some(until) { lock.duplicate(at, until, edit journal) }
+        prove leaves_holds(old lock, lock)
+        spec arrived = lock
         lock.deliver(at, crash, edit journal)
+        prove if lock.stations.upper.is_running() { arrived.stations.upper.is_running() }
+        prove if lock.stations.lower.is_running() { arrived.stations.lower.is_running() }
+        prove leaves_holds(old lock, lock)
       }
     }
   }

@@ -45,8 +45,8 @@ spec fn delivers_only_sent(before: Lock, after: Lock, earlier: [Entry], journal:
     every message: Message {
       new_sends = sends(journal, to, message) - sends(earlier, to, message)
       new_sends >= 0
-        and if copies_in_flight(before, to, message) + new_sends == 0 {
-          copies_in_flight(after, to, message) == 0
+        and if before.network.copies(to, message) + new_sends == 0 {
+          after.network.copies(to, message) == 0
             and arrivals(journal, to, message) == arrivals(earlier, to, message)
         }
     }
@@ -139,11 +139,7 @@ spec fn after_event(sketch: Sketch, event: Event) -> Sketch {
 
 // The copies of a message that are on their way to a side, less those that the journal shows.
 spec fn unexplained(lock: Lock, journal: [Entry], to: Side, message: Message) -> Int {
-  copies_in_flight(lock, to, message) - copies_shown(journal, to, message)
-}
-
-spec fn copies_in_flight(lock: Lock, to: Side, message: Message) -> Int {
-  lock.network.packets().count(packet => packet.to == to and packet.message == message)
+  lock.network.copies(to, message) - copies_shown(journal, to, message)
 }
 
 spec fn copies_shown(journal: [Entry], to: Side, message: Message) -> Int {
