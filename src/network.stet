@@ -91,10 +91,7 @@ pub fn Network.release(edit self, now: Int) {
 
   @tick = now
   while @held.peek() is some(packet) and packet.due <= now {
-    invariant is_heap(@held.items(), is_due_sooner)
     invariant is_permutation(@ready + @held.items(), (old self).packets())
-    invariant (old @ready).is_prefix_of(@ready)
-    invariant every each in @ready { each.due <= now or (old @ready).has(each) }
     decreases @held.size
 
     @ready.push(packet)

@@ -100,6 +100,8 @@ pub fn FaultSource.run_tick(edit self, edit lock: Lock, now: Int, edit journal: 
   prove leaves_offers(old lock, lock)
   spec started = lock
   lock.release(now)
+
+  // A release needs no entry in the journal, and can only bring a handover closer.
   prove is_journaled(started, lock, journal, journal)
   prove is_journaled(old lock, lock, old journal, journal)
   prove leaves_offers(old lock, lock) and leaves_holds(old lock, lock)
