@@ -1,12 +1,7 @@
 # Notes
 
 ## Open questions
-- **Should a press do anything at a controller without authority?** The ticket has the controller
-  open its gate "whatever the gate was doing", but there that would break rules 1 to 3. So only a
-  running holder carries out a press. Any other press is unmet, even if both gates are shut and the
-  grant hasn't arrived, or has been saved and not yet sent.
-- **Does "a script without a press prints what it did before" cover the words of an error?** Here it
-  does, with one exception: the message for an unknown fault lists the known ones, now with `open`.
+None.
 
 ## Rules that must always hold
 1. The two gates are never open together, not even by a crack.
@@ -24,6 +19,10 @@
 11. Every press is carried out in its tick or reported unmet.
 12. Once a press is carried out, the gate isn't ordered closed until it has stood fully open for 4
     more ticks, unless its controller crashes.
+13. A script's time grows about in step with its ticks, lines and arrivals, however many messages are
+    held back.
+14. A script gives the same output, line numbers and exit code with any of the three line endings.
+15. Messages that are due in one tick come in the order in which they were sent or copied.
 
 ## Other rules
 - The controllers take turns: each opens its gate, leaves it open for a while, and hands over. Boats
@@ -48,6 +47,7 @@
 - A script's numbers are plain digits that fit in a signed 64-bit integer, its words are in lower
   case, and its white space is Unicode's. A comment may hold any bytes, and needs no space before it.
 - A script with nothing but comments and blank lines is empty. A second `ticks` line is malformed.
+- The error for an unknown fault lists the known ones, including `open`.
 - A range such as `5-5` is still a range, so it's only for `jam` and `cut`.
 - The order of a script's lines never reorders a tick's events. It only decides among lines that
   wait for the same event. So a `start` below a `crash` for the same tick still comes first.

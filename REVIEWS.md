@@ -1,5 +1,8 @@
 # Reviews
 
+The owner has settled all six questions in the two reviews below. The slow pile of messages and the
+comment that ran past a carriage return are fixed, and the other four stay as the program has them.
+
 ## 2027-01-06, at 2aa04ec
 No bug found.
 
