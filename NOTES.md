@@ -1,28 +1,25 @@
 # Notes
 
-## Open questions
-None.
-
 ## Rules that must always hold
+They hold for every seed and every script.
+
 1. The two gates are never open together, not even by a crack.
 2. At most one controller holds authority, and only that one moves its gate.
 3. A grant is only sent once the sender's gate is shut and will stay shut.
 4. An old copy of a grant never brings back authority that was given away, even after a restart.
 5. A grant is repeated until it's acknowledged, even after a restart.
-6. Once the faults stop, the handover of the next grant to be accepted finishes.
-7. The same scenario, seed and number of ticks always give the same run.
-8. Playing a recording prints exactly what its run printed, with no line unmet.
-9. No script opens both gates, restores authority that was given away, delivers a message that was
-   never sent, or makes recovery take over 13 ticks.
-10. Every fault in a played run comes from a line, and every line acts or is reported unmet, barring
-    an idle `jam` or `cut`.
-11. Every press is carried out in its tick or reported unmet.
-12. Once a press is carried out, the gate isn't ordered closed until it has stood fully open for 4
-    more ticks, unless its controller crashes.
-13. A script's time grows about in step with its ticks, lines and arrivals, however many messages are
+6. Once the faults stop, the handover of the next grant to be accepted finishes within 13 ticks.
+7. Once a press is carried out, the gate isn't ordered closed until it has stood fully open for 4
+   more ticks, unless its controller crashes.
+8. No message arrives unless it was sent, and those that are due in one tick come in the order in
+   which they were sent or copied.
+9. The same scenario, seed and number of ticks always give the same run.
+10. Playing a recording prints exactly what its run printed, with no line unmet.
+11. Every fault and press in a played run comes from a line, and every line acts in its tick or is
+    reported unmet, barring an idle `jam` or `cut`.
+12. A script's time grows about in step with its ticks, lines and arrivals, however many messages are
     held back.
-14. A script gives the same output, line numbers and exit code with any of the three line endings.
-15. Messages that are due in one tick come in the order in which they were sent or copied.
+13. A script gives the same output, line numbers and exit code with any of the three line endings.
 
 ## Other rules
 - The controllers take turns: each opens its gate, leaves it open for a while, and hands over. Boats
@@ -47,7 +44,7 @@ None.
 - A script's numbers are plain digits that fit in a signed 64-bit integer, its words are in lower
   case, and its white space is Unicode's. A comment may hold any bytes, and needs no space before it.
 - A script with nothing but comments and blank lines is empty. A second `ticks` line is malformed.
-- The error for an unknown fault lists the known ones, including `open`.
+- The error for an unknown fault lists the known ones.
 - A range such as `5-5` is still a range, so it's only for `jam` and `cut`.
 - The order of a script's lines never reorders a tick's events. It only decides among lines that
   wait for the same event. So a `start` below a `crash` for the same tick still comes first.
