@@ -1,8 +1,8 @@
 // Chooses faults from a seed.
 import random
 import ./controller { Message }
+import ./fault_source { Fate, FaultSource }
 import ./station { CrashPoint, Station }
-import ./tick { Fate, FaultSource }
 
 // Each column is a chance, in percent. The first three are for a packet that's about to arrive,
 // `crash` is for each tick or message that a controller takes, `restart` is for each tick that it's
@@ -19,7 +19,6 @@ pub table Scenario | lose: Int | delay: Int | repeat: Int | crash: Int | restart
 }
 
 const longest_delay = 40  // In ticks. It's several turns, so that a copy can arrive long outdated.
-pub const latest_tick = Int.max_value() - longest_delay  // After it, a delay could overflow.
 
 // A seed draws from just these. Another would change the run that each seed gives.
 const crash_points: List<CrashPoint> = [:before_save, :before_send, :before_drive]

@@ -2,10 +2,11 @@ import ./controller { Sensor }
 import ./journal { Entry, Event, Journal }
 import ./lock { Lock }
 import ./recovery { recover }
+import ./tick { run_tick }
 
 fn history(scenario: Scenario, seed: Int, ticks: Int) -> (Lock, Journal) {
   var faults = Faults.new(scenario, seed), lock = Lock.new(), journal = Journal()
-  for now in 1..=ticks { faults.run_tick(edit lock, now, edit journal) }
+  for now in 1..=ticks { run_tick(edit faults, edit lock, now, edit journal) }
   (lock, journal)
 }
 
@@ -123,7 +124,7 @@ test "a gate that has somewhere to go sticks in its share of the ticks" {
   var driven = 0, stuck = 0
   for now in 1..=long_run {
     before = [lock.stations.upper.gate, lock.stations.lower.gate]
-    faults.run_tick(edit lock, now, edit journal)
+    run_tick(edit faults, edit lock, now, edit journal)
     after = [lock.stations.upper.gate, lock.stations.lower.gate]
     for at, gate in before {
       if gate.sensor() != (if gate.order == :open { Sensor.open } else { Sensor.shut }) {
@@ -180,10 +181,10 @@ test "in a blackout, both gates stay shut while the grant is repeated" {
 
 test "a packet that's held back is left alone until it's due" {
   var faults = Faults.new(:calm, 1), lock = Lock.new(), journal = Journal()
-  for now in 1..=2 { faults.run_tick(edit lock, now, edit journal) }
+  for now in 1..=2 { run_tick(edit faults, edit lock, now, edit journal) }
   lock.delay(0, 5, edit journal)
   for now in 3..=5 {
-    faults.run_tick(edit lock, now, edit journal)
+    run_tick(edit faults, edit lock, now, edit journal)
     expect lock.handovers() == if now == 5 { 1 } else { 0 }
   }
 }

@@ -1,6 +1,7 @@
 // A slow, plain player, written from the rules for scripts. It reads the whole script at each step,
 // and shares nothing with the real one but the lock.
 import random
+import ./fault_source { Fate }
 import ./journal { Journal }
 import ./lock { Lock }
 import ./network { Packet }
@@ -8,7 +9,6 @@ import ./script { Cue, Fault }
 import ./sides { Side }
 import ./station { CrashPoint }
 import ./steps { in_flight }
-import ./tick { Fate }
 
 pub data Model {
   lock: Lock = Lock.new(),

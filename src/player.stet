@@ -1,10 +1,10 @@
 // Chooses faults from a script, and keeps track of the lines that acted.
 import ./controller { Message }
+import ./fault_source { Fate, FaultSource, pass }
 import ./script { Cue, Fault, Line }
 import ./sides { BySide, Side }
 import ./spans { Span, Spans }
 import ./station { CrashPoint, Station }
-import ./tick { Fate, FaultSource, pass }
 
 type Mark =
   | waiting

@@ -3,11 +3,12 @@ import ./lock { Lock }
 import ./model { Model, drawn_cues }
 import ./script { Cue, Script, parse }
 import ./simulation { Totals }
+import ./tick { run_tick }
 
 // Returns the journal of the faulty ticks, and the unmet lines.
 fn played(script: Script) -> (Journal, List<Int>) {
   var player = Player.new(script.lines), lock = Lock.new(), journal = Journal()
-  for now in 1..=script.ticks { player.run_tick(edit lock, now, edit journal) }
+  for now in 1..=script.ticks { run_tick(edit player, edit lock, now, edit journal) }
   (journal, player.unmet_lines())
 }
 

@@ -1,12 +1,13 @@
 // Writes down the faults that a seed chooses, as the cues of a script.
 import ./controller { Message }
+import ./fault_source { Fate, FaultSource, pass }
 import ./faults { Faults }
 import ./journal { Journal }
 import ./lock { Lock }
 import ./script { Cue, Fault }
 import ./simulation { Plan }
 import ./station { CrashPoint, Station }
-import ./tick { Fate, FaultSource, pass }
+import ./tick { run_tick }
 
 // Passes `write` each fault or restart that had an effect in the plan's run, in the order that they
 // happened, along with each `pass` that a later one needs.
@@ -14,7 +15,7 @@ pub fn record<E>(plan: Plan, write: fn(Cue) fails E) fails E uses nothing {
   var recorder = Recorder { faults: Faults.new(plan.scenario, plan.seed) }
   var lock = Lock.new(), journal = Journal()
   for done in 0..plan.faulty_ticks {
-    recorder.run_tick(edit lock, done + 1, edit journal)
+    run_tick(edit recorder, edit lock, done + 1, edit journal)
     for at, cue in recorder.cues {
       if is_needed(cue, recorder.cues[at + 1..]) { write(cue) }
     }

@@ -1,12 +1,13 @@
 // How the lock runs when nothing fails, and why a handover then has to finish.
 import ./controller { next_number }
-import ./faults { Faults, latest_tick }
+import ./fault_source { latest_tick }
+import ./faults { Faults }
 import ./gate { travel }
 import ./journal { Journal, ticks_in }
 import ./lock { Lock, is_handed_over }
 import ./proofs/progress { is_opening, ticks_to_acceptance }
 import ./proofs/replay { is_journaled }
-import ./tick { FaultSource }
+import ./tick { run_tick }
 
 // Runs the calm scenario from the tick after `last_tick` until one more handover has finished, and
 // returns how many ticks that took. Packets that are held back stay so until they're due.
@@ -35,7 +36,7 @@ pub fn recover(edit lock: Lock, last_tick: Int, edit journal: Journal) -> Int {
     decreases 11 - ticks
 
     ticks += 1
-    calm.run_tick(edit lock, last_tick + ticks, edit journal)
+    run_tick(edit calm, edit lock, last_tick + ticks, edit journal)
   }
 
   while lock.widest_gap() < travel {
@@ -44,7 +45,7 @@ pub fn recover(edit lock: Lock, last_tick: Int, edit journal: Journal) -> Int {
     decreases travel - lock.widest_gap()
 
     ticks += 1
-    calm.run_tick(edit lock, last_tick + ticks, edit journal)
+    run_tick(edit calm, edit lock, last_tick + ticks, edit journal)
   }
 
   ticks

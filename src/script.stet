@@ -1,11 +1,11 @@
 // A script of faults, and how it's read and written.
 import unicode
 import ./controller { Message }
+import ./fault_source { Fate, pass }
 import ./report { message_text }
 import ./sides { Side }
 import ./simulation { Ticks }
 import ./station { CrashPoint }
-import ./tick { Fate, pass }
 
 pub type Fault =
   | jam(last_tick: Int)

@@ -1,4 +1,5 @@
 // One run: a spell of faults, and then calm until a handover has finished.
+import ./fault_source { FaultSource }
 import ./faults { Faults, Scenario }
 import ./journal { Entry, Journal }
 import ./lock { Lock }
@@ -7,7 +8,7 @@ import ./proofs/replay { Picture, picture_of, replayed }
 import ./recovery { recover }
 import ./referee { Breach, Referee }
 import ./script { Script }
-import ./tick { FaultSource }
+import ./tick { run_tick }
 
 pub type Ticks = Int where it >= 0, "can't be negative"
 
@@ -36,9 +37,9 @@ pub fn run<E>(plan: Plan, edit totals: Totals, show: fn(Observation) fails E) fa
   claim keeps_longest_recovery(old totals, totals)
 
   // The faults are the plan's, they last just as long as it says, and a recovery always follows.
-  claim before FaultSource.run_tick(_, _, _, _) { Faults.new(plan.scenario, plan.seed) returned _ }
+  claim before run_tick(_, _, _, _) { Faults.new(plan.scenario, plan.seed) returned _ }
   claim before recover(_, last_tick, _) {
-    last_tick == plan.faulty_ticks and FaultSource.run_tick.calls.size == plan.faulty_ticks
+    last_tick == plan.faulty_ticks and run_tick.calls.size == plan.faulty_ticks
   }
 
   claim if succeeds { recover returned _ }
@@ -58,7 +59,7 @@ pub fn play<E>(take script: Script, edit totals: Totals, show: fn(Observation) f
 
   // The faults last just as long as the script says, and a recovery always follows.
   claim before recover(_, last_tick, _) {
-    last_tick == old script.ticks and FaultSource.run_tick.calls.size == old script.ticks
+    last_tick == old script.ticks and run_tick.calls.size == old script.ticks
   }
 
   claim if succeeds { recover returned _ and Referee.check never failed _ }
@@ -91,7 +92,7 @@ fn run_under<E>(
     invariant journal.is_empty() and observer.referee.sees(picture_of(lock))
 
     spec before = picture_of(lock)
-    faults.run_tick(edit lock, done + 1, edit journal)
+    run_tick(edit faults, edit lock, done + 1, edit journal)
     prove replayed(before, journal) == picture_of(lock)
     observer.read(journal, edit totals, show)
     journal.clear()

@@ -41,7 +41,7 @@ test "a storm brings a restarted controller a grant that it has used and given a
 
 test "a run shows the whole journal of its plan" (scenario: Scenario, seed: Int, faulty_ticks: u8) {
   var faults = Faults.new(scenario, seed), lock = Lock.new(), journal = Journal()
-  for now in 1..=Int(faulty_ticks) { faults.run_tick(edit lock, now, edit journal) }
+  for now in 1..=Int(faulty_ticks) { run_tick(edit faults, edit lock, now, edit journal) }
   _ = recover(edit lock, faulty_ticks, edit journal)
 
   var totals = Totals {}, shown = Journal()

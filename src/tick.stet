@@ -1,7 +1,7 @@
 // The order of events in a tick, whatever chooses its faults. It acts only through Lock's methods,
 // so it can't evade their claims.
-import ./controller { Message, next_number }
-import ./faults { latest_tick }
+import ./controller { next_number }
+import ./fault_source { FaultSource, latest_tick }
 import ./gate { travel }
 import ./journal { Journal, ticks_in }
 import ./lock { Lock, is_handed_over, is_turn_of }
@@ -15,51 +15,12 @@ import ./proofs/progress {
 import ./proofs/repeats { keeps_offering, leaves_offers, offers_add_up }
 import ./proofs/replay { is_journaled }
 import ./sides { Side }
-import ./station { CrashPoint, Station }
-
-// What becomes of a message that's due.
-pub type Fate =
-  | lose
-  | delay(until: Int)
-  | arrive(again_at: Int?, crash: CrashPoint?)  // A copy is due at `again_at`.
-
-pub const pass: Fate = :arrive(none, none)
-
-// Chooses a run's faults. It's asked about each thing just before that happens in tick `now`, and
-// is shown the station where it would.
-pub trait FaultSource {
-  // Whether it's sure to start each controller, and to choose no fault.
-  spec is_calm(self) -> Bool { false }
-
-  starts(edit self, now: Int, station: Station) -> Bool
-    claim @is_calm() == (old self).is_calm()
-    claim if @is_calm() { result }
-
-  fate(edit self, now: Int, station: Station, message: Message) -> Fate
-    require now <= latest_tick
-    claim @is_calm() == (old self).is_calm()
-    claim if @is_calm() { result == pass }
-
-  // How many times the keeper presses open.
-  presses(edit self, now: Int, station: Station) -> Size
-    claim @is_calm() == (old self).is_calm()
-    claim if @is_calm() { result == 0 }
-
-  jams(edit self, now: Int, station: Station) -> Bool
-    claim @is_calm() == (old self).is_calm()
-    claim if @is_calm() { not result }
-
-  // Where the controller's own step is cut short, if it is.
-  crash(edit self, now: Int, station: Station) -> CrashPoint?
-    claim @is_calm() == (old self).is_calm()
-    claim if @is_calm() { result is none }
-}
 
 // Runs tick number `now`, counting from 1.
-pub fn FaultSource.run_tick(edit self, edit lock: Lock, now: Int, edit journal: Journal) {
+pub fn run_tick(edit faults: any FaultSource, edit lock: Lock, now: Int, edit journal: Journal) {
   require 1 <= now <= latest_tick
   claim never panics except [next_number]
-  claim @is_calm() == (old self).is_calm()
+  claim faults.is_calm() == (old faults).is_calm()
   claim is_journaled(old lock, lock, old journal, journal)
   claim ticks_in(journal) == ticks_in(old journal) + 1
 
@@ -72,7 +33,7 @@ pub fn FaultSource.run_tick(edit self, edit lock: Lock, now: Int, edit journal: 
   claim holds_open(old lock, lock, old journal, journal, :lower)
 
   // A calm tick brings the next grant's acceptance closer, or sees it accepted.
-  claim if @is_calm() {
+  claim if faults.is_calm() {
     if lock.handovers() == (old lock).handovers() {
       ticks_to_acceptance(lock) < ticks_to_acceptance(old lock)
     } else {
@@ -81,7 +42,7 @@ pub fn FaultSource.run_tick(edit self, edit lock: Lock, now: Int, edit journal: 
   }
 
   // After that, each one opens the new holder's gate further, until the handover has finished.
-  claim if @is_calm() and is_opening(old lock) {
+  claim if faults.is_calm() and is_opening(old lock) {
     lock.handovers() == (old lock).handovers()
       and lock.widest_gap() == (old lock).widest_gap() + 1
       and (is_opening(lock) or is_handed_over(lock))
@@ -89,11 +50,11 @@ pub fn FaultSource.run_tick(edit self, edit lock: Lock, now: Int, edit journal: 
 
   journal.push(:tick)
   prove is_journaled(old lock, lock, old journal, journal)
-  @restart(edit lock, :upper, now, edit journal)
-  @restart(edit lock, :lower, now, edit journal)
+  restart(edit faults, edit lock, :upper, now, edit journal)
+  restart(edit faults, edit lock, :lower, now, edit journal)
 
   // In calm, both controllers are now running, and starting them has lost no ground.
-  prove if @is_calm() {
+  prove if faults.is_calm() {
     are_running(lock) and ticks_to_acceptance(lock) == ticks_to_acceptance(old lock)
   }
 
@@ -105,12 +66,12 @@ pub fn FaultSource.run_tick(edit self, edit lock: Lock, now: Int, edit journal: 
   prove is_journaled(started, lock, journal, journal)
   prove is_journaled(old lock, lock, old journal, journal)
   prove leaves_offers(old lock, lock) and leaves_holds(old lock, lock)
-  prove if @is_calm() { ticks_to_acceptance(lock) <= ticks_to_acceptance(old lock) }
+  prove if faults.is_calm() { ticks_to_acceptance(lock) <= ticks_to_acceptance(old lock) }
   prove if is_opening(old lock) { is_opening(lock) }
-  @run_network(edit lock, now, edit journal)
+  run_network(edit faults, edit lock, now, edit journal)
   prove adds_no_press(old journal, journal) and leaves_holds(old lock, lock)
-  @run_presses(edit lock, :upper, now, edit journal)
-  @run_presses(edit lock, :lower, now, edit journal)
+  run_presses(edit faults, edit lock, :upper, now, edit journal)
+  run_presses(edit faults, edit lock, :lower, now, edit journal)
 
   // A side that was pressed has a full hold, and no hold has yet run down.
   prove every side: Side {
@@ -120,22 +81,22 @@ pub fn FaultSource.run_tick(edit self, edit lock: Lock, now: Int, edit journal: 
   }
 
   prove leaves_holds(old lock, lock)
-  prove if @is_calm() { are_running(lock) }
+  prove if faults.is_calm() { are_running(lock) }
 
   // If no grant was accepted, then none was about to be, and no ground has been lost.
-  prove if @is_calm() and lock.handovers() == (old lock).handovers() {
+  prove if faults.is_calm() and lock.handovers() == (old lock).handovers() {
     ticks_to_acceptance(lock) <= ticks_to_acceptance(old lock) and ticks_to_acceptance(old lock) > 1
   }
 
   // If one was accepted, its gate is about to move.
-  prove if @is_calm() and lock.handovers() != (old lock).handovers() {
+  prove if faults.is_calm() and lock.handovers() != (old lock).handovers() {
     lock.handovers() == (old lock).handovers() + 1
       and lock.widest_gap() == 0
       and (is_set_to_open(lock, :upper) or is_set_to_open(lock, :lower))
   }
 
   // If a gate was opening, the acknowledgment of its grant has now arrived.
-  prove if @is_calm() and is_opening(old lock) {
+  prove if faults.is_calm() and is_opening(old lock) {
     is_opening(lock)
       and lock.widest_gap() == (old lock).widest_gap()
       and (lock.stations.upper.saved.standing == :waiting
@@ -146,8 +107,8 @@ pub fn FaultSource.run_tick(edit self, edit lock: Lock, now: Int, edit journal: 
   // closer.
   spec at_work = lock
   spec pressed = journal
-  @work(edit lock, :upper, now, edit journal)
-  @work(edit lock, :lower, now, edit journal)
+  work(edit faults, edit lock, :upper, now, edit journal)
+  work(edit faults, edit lock, :lower, now, edit journal)
   prove adds_no_press(pressed, journal)
   prove keeps_hold(hold_of(at_work.stations.upper), lock.stations.upper)
   prove keeps_hold(hold_of(at_work.stations.lower), lock.stations.lower)
@@ -156,32 +117,38 @@ pub fn FaultSource.run_tick(edit self, edit lock: Lock, now: Int, edit journal: 
   proof offers_add_up(old lock, at_work, lock, :lower)
 }
 
-fn FaultSource.restart(edit self, edit lock: Lock, side: Side, now: Int, edit journal: Journal) {
+fn restart(
+  edit faults: any FaultSource,
+  edit lock: Lock,
+  side: Side,
+  now: Int,
+  edit journal: Journal,
+) {
   claim is_journaled(old lock, lock, old journal, journal)
   claim ticks_in(journal) == ticks_in(old journal)
   claim adds_no_press(old journal, journal) and leaves_holds(old lock, lock)
 
-  if now == 1 or @starts(now, lock.stations.at(side)) { lock.start(side, edit journal) }
+  if now == 1 or faults.starts(now, lock.stations.at(side)) { lock.start(side, edit journal) }
 }
 
-fn FaultSource.run_presses(
-  edit self,
+fn run_presses(
+  edit faults: any FaultSource,
   edit lock: Lock,
   side: Side,
   now: Int,
   edit journal: Journal,
 ) {
   claim never panics
-  claim @is_calm() == (old self).is_calm()
+  claim faults.is_calm() == (old faults).is_calm()
   claim is_journaled(old lock, lock, old journal, journal)
   claim ticks_in(journal) == ticks_in(old journal)
-  claim if @is_calm() { identical(lock, old lock) }
+  claim if faults.is_calm() { identical(lock, old lock) }
 
   // No press saves or sends anything, or reaches a side that has no authority.
   claim only_moves_holder(old lock, lock)
   claim begins_holds(old lock, lock, old journal, journal)
 
-  for done in 0..@presses(now, lock.stations.at(side)) {
+  for done in 0..faults.presses(now, lock.stations.at(side)) {
     invariant is_journaled(old lock, lock, old journal, journal)
     invariant ticks_in(journal) == ticks_in(old journal)
     invariant if done == 0 { identical(lock, old lock) }
@@ -192,7 +159,13 @@ fn FaultSource.run_presses(
   }
 }
 
-fn FaultSource.work(edit self, edit lock: Lock, side: Side, now: Int, edit journal: Journal) {
+fn work(
+  edit faults: any FaultSource,
+  edit lock: Lock,
+  side: Side,
+  now: Int,
+  edit journal: Journal,
+) {
   claim is_journaled(old lock, lock, old journal, journal)
   claim ticks_in(journal) == ticks_in(old journal)
 
@@ -221,13 +194,13 @@ fn FaultSource.work(edit self, edit lock: Lock, side: Side, now: Int, edit journ
   // already on its way. The other side doesn't put that off.
   spec other = (old lock).stations.at(side.other()).saved
   claim is_turn_of(lock.stations.at(side).saved, other) == is_turn_of(own, other)
-  claim if (old self).is_calm() and are_running(old lock) {
+  claim if (old faults).is_calm() and are_running(old lock) {
     step = if is_turn_of(own, other) { 1 } else { 0 }
     are_running(lock) and ticks_to_acceptance(lock) <= max(ticks_to_acceptance(old lock) - step, 1)
   }
 
   // In calm, a gate that's set to open moves a step, and the other side doesn't get in its way.
-  claim if (old self).is_calm() and is_set_to_open(old lock, side) {
+  claim if (old faults).is_calm() and is_set_to_open(old lock, side) {
     station = lock.stations.at(side)
     station.gate.gap == (old lock).stations.at(side).gate.gap + 1
       and station.saved == own
@@ -236,17 +209,17 @@ fn FaultSource.work(edit self, edit lock: Lock, side: Side, now: Int, edit journ
 
   claim if is_set_to_open(old lock, side.other()) { is_set_to_open(lock, side.other()) }
 
-  if not @jams(now, lock.stations.at(side)) { lock.move_gate(side, edit journal) }
-  lock.tick(side, @crash(now, lock.stations.at(side)), edit journal)
+  if not faults.jams(now, lock.stations.at(side)) { lock.move_gate(side, edit journal) }
+  lock.tick(side, faults.crash(now, lock.stations.at(side)), edit journal)
 }
 
 // Decides the fate of each ready packet, from the last. Replies and copies wait for a later tick.
-fn FaultSource.run_network(edit self, edit lock: Lock, now: Int, edit journal: Journal) {
+fn run_network(edit faults: any FaultSource, edit lock: Lock, now: Int, edit journal: Journal) {
   spec packets = (old lock).network.ready
-  spec is_calm = (old self).is_calm() and are_running(old lock)
+  spec is_calm = (old faults).is_calm() and are_running(old lock)
   require now <= latest_tick
   claim never panics
-  claim @is_calm() == (old self).is_calm()
+  claim faults.is_calm() == (old faults).is_calm()
   claim is_journaled(old lock, lock, old journal, journal)
   claim ticks_in(journal) == ticks_in(old journal)
   claim if is_calm { has_delivered(old lock, lock, packets, lock.network.ready) }
@@ -254,7 +227,7 @@ fn FaultSource.run_network(edit self, edit lock: Lock, now: Int, edit journal: J
   claim adds_no_press(old journal, journal) and leaves_holds(old lock, lock)
 
   for at in reverse 0..lock.network.ready.size {
-    invariant @is_calm() == (old self).is_calm()
+    invariant faults.is_calm() == (old faults).is_calm()
     invariant is_journaled(old lock, lock, old journal, journal)
     invariant ticks_in(journal) == ticks_in(old journal)
     invariant leaves_offers(old lock, lock)
@@ -266,7 +239,7 @@ fn FaultSource.run_network(edit self, edit lock: Lock, now: Int, edit journal: J
     }
 
     packet = lock.network.ready[at]
-    match @fate(now, lock.stations.at(packet.to), packet.message) {
+    match faults.fate(now, lock.stations.at(packet.to), packet.message) {
       :lose => lock.lose(at, edit journal)
       :delay(until) => lock.delay(at, until, edit journal)
       :arrive(again_at, crash) => {
