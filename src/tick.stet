@@ -1,18 +1,19 @@
 // The order of events in a tick, whatever chooses its faults. It acts only through Lock's methods,
 // so it can't evade their claims.
 import ./controller { next_number }
-import ./fault_source { FaultSource, latest_tick }
+import ./fault_source { Fate, FaultSource, latest_tick, pass }
 import ./gate { travel }
 import ./journal { Journal, ticks_in }
 import ./lock { Lock, is_handed_over, is_turn_of }
 import ./proofs/presses {
   adds_no_press, begins_holds, hold_of, holds_open, keeps_hold, leaves_holds, only_moves_holder,
-  presses_in,
+  starts_nobody,
 }
 import ./proofs/progress {
-  are_running, has_delivered, is_opening, is_set_to_open, ticks_to_acceptance,
+  are_running, deliveries_add_up, has_delivered, has_taken_arrivals, is_opening, is_set_to_open,
+  loses_no_ground, ticks_to_acceptance,
 }
-import ./proofs/repeats { keeps_offering, leaves_offers, offers_add_up }
+import ./proofs/repeats { keeps_offering, leaves_offers }
 import ./proofs/replay { is_journaled }
 import ./sides { Side }
 
@@ -48,90 +49,109 @@ pub fn run_tick(edit faults: any FaultSource, edit lock: Lock, now: Int, edit jo
       and (is_opening(lock) or is_handed_over(lock))
   }
 
-  journal.push(:tick)
-  prove is_journaled(old lock, lock, old journal, journal)
-  restart(edit faults, edit lock, :upper, now, edit journal)
-  restart(edit faults, edit lock, :lower, now, edit journal)
-
-  // In calm, both controllers are now running, and starting them has lost no ground.
-  prove if faults.is_calm() {
-    are_running(lock) and ticks_to_acceptance(lock) == ticks_to_acceptance(old lock)
-  }
-
-  prove leaves_offers(old lock, lock)
-  spec started = lock
-  lock.release(now)
-
-  // A release needs no entry in the journal, and can only bring a handover closer.
-  prove is_journaled(started, lock, journal, journal)
-  prove is_journaled(old lock, lock, old journal, journal)
-  prove leaves_offers(old lock, lock) and leaves_holds(old lock, lock)
-  prove if faults.is_calm() { ticks_to_acceptance(lock) <= ticks_to_acceptance(old lock) }
-  prove if is_opening(old lock) { is_opening(lock) }
-  run_network(edit faults, edit lock, now, edit journal)
-  prove adds_no_press(old journal, journal) and leaves_holds(old lock, lock)
-  run_presses(edit faults, edit lock, :upper, now, edit journal)
-  run_presses(edit faults, edit lock, :lower, now, edit journal)
-
-  // A side that was pressed has a full hold, and no hold has yet run down.
-  prove every side: Side {
-    if presses_in(journal, side) > presses_in(old journal, side) {
-      hold_of(lock.stations.at(side)) == 5
-    }
-  }
-
-  prove leaves_holds(old lock, lock)
-  prove if faults.is_calm() { are_running(lock) }
-
-  // If no grant was accepted, then none was about to be, and no ground has been lost.
-  prove if faults.is_calm() and lock.handovers() == (old lock).handovers() {
-    ticks_to_acceptance(lock) <= ticks_to_acceptance(old lock) and ticks_to_acceptance(old lock) > 1
-  }
-
-  // If one was accepted, its gate is about to move.
-  prove if faults.is_calm() and lock.handovers() != (old lock).handovers() {
-    lock.handovers() == (old lock).handovers() + 1
-      and lock.widest_gap() == 0
-      and (is_set_to_open(lock, :upper) or is_set_to_open(lock, :lower))
-  }
-
-  // If a gate was opening, the acknowledgment of its grant has now arrived.
-  prove if faults.is_calm() and is_opening(old lock) {
-    is_opening(lock)
-      and lock.widest_gap() == (old lock).widest_gap()
-      and (lock.stations.upper.saved.standing == :waiting
-        or lock.stations.lower.saved.standing == :waiting)
-  }
-
-  // Nothing so far has put off a repeat, and each side's work sends its grant or brings that
-  // closer.
-  spec at_work = lock
-  spec pressed = journal
-  work(edit faults, edit lock, :upper, now, edit journal)
-  work(edit faults, edit lock, :lower, now, edit journal)
-  prove adds_no_press(pressed, journal)
-  prove keeps_hold(hold_of(at_work.stations.upper), lock.stations.upper)
-  prove keeps_hold(hold_of(at_work.stations.lower), lock.stations.lower)
-
-  // The prover needs this for the lower side alone, which has more steps before its own.
-  proof offers_add_up(old lock, at_work, lock, :lower)
+  begin_tick(edit faults, edit lock, now, edit journal)    // Controllers start.
+  run_network(edit faults, edit lock, now, edit journal)   // Messages arrive.
+  run_presses(edit faults, edit lock, now, edit journal)   // The keeper presses open.
+  run_stations(edit faults, edit lock, now, edit journal)  // Gates move, and controllers step.
 }
 
-fn restart(
-  edit faults: any FaultSource,
-  edit lock: Lock,
-  side: Side,
-  now: Int,
-  edit journal: Journal,
-) {
+// Marks the tick in the journal, and starts the controllers that come up in it.
+fn begin_tick(edit faults: any FaultSource, edit lock: Lock, now: Int, edit journal: Journal) {
+  claim is_journaled(old lock, lock, old journal, journal)
+  claim ticks_in(journal) == ticks_in(old journal) + 1
+  claim leaves_offers(old lock, lock)
+  claim adds_no_press(old journal, journal) and leaves_holds(old lock, lock)
+  claim if (old faults).is_calm() { are_running(lock) and loses_no_ground(old lock, lock) }
+
+  journal.push(:tick)
+  prove is_journaled(old lock, lock, old journal, journal)
+  if now == 1 or faults.starts(now, lock.stations.upper) { lock.start(:upper, edit journal) }
+  if now == 1 or faults.starts(now, lock.stations.lower) { lock.start(:lower, edit journal) }
+}
+
+// Decides the fate of each packet that's due. Replies and copies wait for a later tick.
+fn run_network(edit faults: any FaultSource, edit lock: Lock, now: Int, edit journal: Journal) {
+  spec is_calm = (old faults).is_calm() and are_running(old lock)
+  require now <= latest_tick
+  claim never panics
+  claim faults.is_calm() == (old faults).is_calm()
+  claim is_journaled(old lock, lock, old journal, journal)
+  claim ticks_in(journal) == ticks_in(old journal)
+  claim leaves_offers(old lock, lock)
+  claim adds_no_press(old journal, journal) and leaves_holds(old lock, lock)
+  claim starts_nobody(old lock, lock)
+  claim if is_calm { are_running(lock) and has_taken_arrivals(old lock, lock) }
+
+  lock.release(now)
+  prove is_journaled(old lock, lock, journal, journal)
+  prove loses_no_ground(old lock, lock)
+  spec released = lock
+  spec packets = lock.network.ready
+  for at in reverse 0..lock.network.ready.size {
+    invariant faults.is_calm() == (old faults).is_calm()
+    invariant is_journaled(old lock, lock, old journal, journal)
+    invariant ticks_in(journal) == ticks_in(old journal)
+    invariant leaves_offers(old lock, lock)
+    invariant adds_no_press(old journal, journal) and leaves_holds(old lock, lock)
+    invariant starts_nobody(old lock, lock)
+    invariant at <= lock.network.ready.size
+    invariant if is_calm {
+      lock.network.ready[..at] == packets[..at]
+        and has_delivered(released, lock, packets[at..], lock.network.ready[at..])
+    }
+
+    packet = lock.network.ready[at]
+    fate = faults.fate(now, lock.stations.at(packet.to), packet.message)
+    spec so_far = lock
+    meet_fate(edit lock, at, fate, edit journal)
+    proof if is_calm { deliveries_add_up(released, so_far, lock, at) }
+  }
+
+  // In calm, every packet that was due has now been delivered.
+  prove if is_calm { has_delivered(released, lock, packets, lock.network.ready) }
+  prove if is_calm { has_taken_arrivals(released, lock) }
+}
+
+fn meet_fate(edit lock: Lock, at: Int, fate: Fate, edit journal: Journal) {
+  require 0 <= at < lock.network.ready.size
   claim is_journaled(old lock, lock, old journal, journal)
   claim ticks_in(journal) == ticks_in(old journal)
   claim adds_no_press(old journal, journal) and leaves_holds(old lock, lock)
+  claim starts_nobody(old lock, lock)
 
-  if now == 1 or faults.starts(now, lock.stations.at(side)) { lock.start(side, edit journal) }
+  // The packets that are still to come stay where they are.
+  claim at <= lock.network.ready.size and lock.network.ready[..at] == (old lock).network.ready[..at]
+
+  // In calm, this packet is delivered, and no earlier reply is lost.
+  spec ready = (old lock).network.ready
+  claim if fate == pass and are_running(old lock) {
+    has_delivered(old lock, lock, [ready[at]], lock.network.ready[at..])
+      and every reply in ready[at + 1..] { lock.network.ready[at..].has(reply) }
+  }
+
+  match fate {
+    :lose => lock.lose(at, edit journal)
+    :delay(until) => lock.delay(at, until, edit journal)
+    :arrive(again_at, crash) => {
+      if again_at is some(until) { lock.duplicate(at, until, edit journal) }
+      lock.deliver(at, crash, edit journal)
+    }
+  }
 }
 
-fn run_presses(
+fn run_presses(edit faults: any FaultSource, edit lock: Lock, now: Int, edit journal: Journal) {
+  claim faults.is_calm() == (old faults).is_calm()
+  claim is_journaled(old lock, lock, old journal, journal)
+  claim ticks_in(journal) == ticks_in(old journal)
+  claim if faults.is_calm() { identical(lock, old lock) }
+  claim only_moves_holder(old lock, lock)
+  claim begins_holds(old lock, lock, old journal, journal)
+
+  press_at(edit faults, edit lock, :upper, now, edit journal)
+  press_at(edit faults, edit lock, :lower, now, edit journal)
+}
+
+fn press_at(
   edit faults: any FaultSource,
   edit lock: Lock,
   side: Side,
@@ -157,6 +177,20 @@ fn run_presses(
 
     lock.press(side, edit journal)
   }
+}
+
+// Gives each side its gate's move and its controller's step, the upper side first.
+fn run_stations(edit faults: any FaultSource, edit lock: Lock, now: Int, edit journal: Journal) {
+  claim is_journaled(old lock, lock, old journal, journal)
+  claim ticks_in(journal) == ticks_in(old journal)
+  claim faults.is_calm() == (old faults).is_calm()
+  claim adds_no_press(old journal, journal) and starts_nobody(old lock, lock)
+  claim keeps_offering(old lock, lock, :upper) and keeps_offering(old lock, lock, :lower)
+  claim keeps_hold(hold_of((old lock).stations.upper), lock.stations.upper)
+  claim keeps_hold(hold_of((old lock).stations.lower), lock.stations.lower)
+
+  work(edit faults, edit lock, :upper, now, edit journal)
+  work(edit faults, edit lock, :lower, now, edit journal)
 }
 
 fn work(
@@ -211,46 +245,4 @@ fn work(
 
   if not faults.jams(now, lock.stations.at(side)) { lock.move_gate(side, edit journal) }
   lock.tick(side, faults.crash(now, lock.stations.at(side)), edit journal)
-}
-
-// Decides the fate of each ready packet, from the last. Replies and copies wait for a later tick.
-fn run_network(edit faults: any FaultSource, edit lock: Lock, now: Int, edit journal: Journal) {
-  spec packets = (old lock).network.ready
-  spec is_calm = (old faults).is_calm() and are_running(old lock)
-  require now <= latest_tick
-  claim never panics
-  claim faults.is_calm() == (old faults).is_calm()
-  claim is_journaled(old lock, lock, old journal, journal)
-  claim ticks_in(journal) == ticks_in(old journal)
-  claim if is_calm { has_delivered(old lock, lock, packets, lock.network.ready) }
-  claim leaves_offers(old lock, lock)
-  claim adds_no_press(old journal, journal) and leaves_holds(old lock, lock)
-
-  for at in reverse 0..lock.network.ready.size {
-    invariant faults.is_calm() == (old faults).is_calm()
-    invariant is_journaled(old lock, lock, old journal, journal)
-    invariant ticks_in(journal) == ticks_in(old journal)
-    invariant leaves_offers(old lock, lock)
-    invariant adds_no_press(old journal, journal) and leaves_holds(old lock, lock)
-    invariant at <= lock.network.ready.size
-    invariant if is_calm {
-      lock.network.ready[..at] == packets[..at]
-        and has_delivered(old lock, lock, packets[at..], lock.network.ready[at..])
-    }
-
-    packet = lock.network.ready[at]
-    match faults.fate(now, lock.stations.at(packet.to), packet.message) {
-      :lose => lock.lose(at, edit journal)
-      :delay(until) => lock.delay(at, until, edit journal)
-      :arrive(again_at, crash) => {
-        if again_at is some(until) { lock.duplicate(at, until, edit journal) }
-        prove leaves_holds(old lock, lock)
-        spec arrived = lock
-        lock.deliver(at, crash, edit journal)
-        prove if lock.stations.upper.is_running() { arrived.stations.upper.is_running() }
-        prove if lock.stations.lower.is_running() { arrived.stations.lower.is_running() }
-        prove leaves_holds(old lock, lock)
-      }
-    }
-  }
 }

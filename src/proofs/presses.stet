@@ -70,6 +70,12 @@ pub spec fn leaves_hold(was: Station, now: Station) -> Bool {
   not now.is_running() or hold_of(now) >= hold_of(was)
 }
 
+// A controller that was down still is.
+pub spec fn starts_nobody(before: Lock, after: Lock) -> Bool {
+  (before.stations.upper.is_running() or not after.stations.upper.is_running())
+    and (before.stations.lower.is_running() or not after.stations.lower.is_running())
+}
+
 pub spec fn adds_no_press(earlier: [Entry], journal: [Entry]) -> Bool {
   presses_in(journal, :upper) == presses_in(earlier, :upper)
     and presses_in(journal, :lower) == presses_in(earlier, :lower)
@@ -77,6 +83,7 @@ pub spec fn adds_no_press(earlier: [Entry], journal: [Entry]) -> Bool {
 
 // Whether a side with a new press has a full hold, and any other is as it was.
 pub spec fn begins_holds(before: Lock, after: Lock, earlier: [Entry], journal: [Entry]) -> Bool {
+  opaque
   every side: Side {
     if presses_in(journal, side) > presses_in(earlier, side) {
       hold_of(after.stations.at(side)) == 5
@@ -84,4 +91,26 @@ pub spec fn begins_holds(before: Lock, after: Lock, earlier: [Entry], journal: [
       after.stations.at(side) == before.stations.at(side)
     }
   }
+}
+
+// A tick keeps the rule if it leaves the holds alone until its presses, and then runs them down.
+pub proof fn holds_add_up(
+  a: Lock,
+  b: Lock,
+  c: Lock,
+  d: Lock,
+  first: [Entry],
+  second: [Entry],
+  third: [Entry],
+  fourth: [Entry],
+  side: Side,
+) {
+  about holds_open(a, d, first, fourth, side), begins_holds(b, c, second, third)
+
+  require adds_no_press(first, second) and leaves_holds(a, b)
+  require begins_holds(b, c, second, third)
+  require adds_no_press(third, fourth) and starts_nobody(c, d)
+  require keeps_hold(hold_of(c.stations.at(side)), d.stations.at(side))
+
+  claim holds_open(a, d, first, fourth, side)
 }

@@ -53,8 +53,45 @@ spec fn has_opening_controller(station: Station) -> Bool {
   station.controller is some(controller) and controller.phase == :opening
 }
 
+// The next handover is no further off than it was, and a gate that was opening still is.
+pub spec fn loses_no_ground(before: Lock, after: Lock) -> Bool {
+  after.handovers() == before.handovers()
+    and after.widest_gap() == before.widest_gap()
+    and ticks_to_acceptance(after) <= ticks_to_acceptance(before)
+    and (is_opening(after) or not is_opening(before))
+}
+
+// What a calm tick's arrivals do for the handover.
+pub spec fn has_taken_arrivals(before: Lock, after: Lock) -> Bool {
+  has_taken_grant(before, after) and has_taken_ack(before, after)
+}
+
+// If no grant was accepted, then none was about to be. If one was, its gate is about to move.
+spec fn has_taken_grant(before: Lock, after: Lock) -> Bool {
+  if after.handovers() == before.handovers() {
+    ticks_to_acceptance(after) <= ticks_to_acceptance(before) and ticks_to_acceptance(before) > 1
+  } else {
+    after.handovers() == before.handovers() + 1
+      and after.widest_gap() == 0
+      and (is_set_to_open(after, :upper) or is_set_to_open(after, :lower))
+  }
+}
+
+// If a gate was opening, the acknowledgment of its grant has now arrived.
+spec fn has_taken_ack(before: Lock, after: Lock) -> Bool {
+  if not is_opening(before) { return true }
+  is_opening(after)
+    and after.widest_gap() == before.widest_gap()
+    and (after.stations.upper.saved.standing == :waiting
+      or after.stations.lower.saved.standing == :waiting)
+}
+
 // What delivering `packets` does, whichever side's turn it was.
 pub spec fn has_delivered(before: Lock, after: Lock, packets: [Packet], replies: [Packet]) -> Bool {
+  opaque
+
+  claim if result and are_running(before) { are_running(after) }
+
   has_delivered_in_turn(:upper, before, after, packets, replies)
     and has_delivered_in_turn(:lower, before, after, packets, replies)
 }
@@ -83,10 +120,22 @@ spec fn has_delivered_in_turn(
 
   is_acknowledged =
     other.saved.standing == :waiting or carries(packets, side.other(), :ack(other.saved.number))
-  other_after.saved.number == other.saved.number
-    and other_after.saved.standing == if is_acknowledged { :waiting } else { :offering }
+  if not is_acknowledged { return other_after == other }
+  other_after.saved.number == other.saved.number and other_after.saved.standing == :waiting
 }
 
 pub spec fn are_running(lock: Lock) -> Bool {
   lock.stations.upper.is_running() and lock.stations.lower.is_running()
+}
+
+// The packet at `at` joins those above it, which were delivered first.
+pub proof fn deliveries_add_up(a: Lock, b: Lock, c: Lock, at: Int) {
+  spec packets = a.network.ready
+
+  require 0 <= at < packets.size and at < b.network.ready.size and at <= c.network.ready.size
+  require are_running(a) and has_delivered(a, b, packets[at + 1..], b.network.ready[at + 1..])
+  require has_delivered(b, c, [packets[at]], c.network.ready[at..])
+  require every reply in b.network.ready[at + 1..] { c.network.ready[at..].has(reply) }
+
+  claim has_delivered(a, c, packets[at..], c.network.ready[at..])
 }

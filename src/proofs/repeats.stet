@@ -33,9 +33,12 @@ spec fn leaves_offer(was: Station, now: Station) -> Bool {
     or (now.saved == was.saved and ticks_to_repeat(now) <= max(ticks_to_repeat(was), 1))
 }
 
+// If nothing before its step has put off a side's repeat, then the whole tick keeps the rule.
 pub proof fn offers_add_up(a: Lock, b: Lock, c: Lock, side: Side) {
   spec middle = b.stations.at(side).saved
   spec end = c.stations.at(side).saved
+
+  about leaves_offers(a, b), keeps_offering(b, c, side)
 
   require leaves_offers(a, b) and keeps_offering(b, c, side)
   require end == middle or end.number > middle.number
