@@ -3,7 +3,7 @@
 import ./controller { Record }
 import ./gate { Gate, travel }
 import ./journal { Journal }
-import ./network { Network, has_sent }
+import ./network { Arrivals, Network, has_sent }
 import ./proofs/presses { adds_no_press, leaves_holds }
 import ./proofs/replay { is_journaled }
 import ./sides { BySide, Side }
@@ -135,10 +135,10 @@ pub fn Lock.tick(edit self, side: Side, crash: CrashPoint?, edit journal: Journa
   }
 
   sent = @stations.at(side).tick(crash, edit journal)
-  if sent is some(message) { @network.send(side.other(), message, journal.size) }
+  if sent is some(message) { @network.send(side.other(), message, journal) }
 }
 
-pub fn Lock.release(edit self, now: Int) { @network.release(now) }
+pub fn Lock.release(edit self, now: Int) -> ignorable Arrivals { @network.release(now) }
 
 // `at` is a position in `network.ready`, here and below.
 pub fn Lock.deliver(edit self, at: Int, crash: CrashPoint?, edit journal: Journal) {
@@ -149,7 +149,7 @@ pub fn Lock.deliver(edit self, at: Int, crash: CrashPoint?, edit journal: Journa
 
   packet = @network.remove(at)
   sent = @stations.at(packet.to).receive(packet.message, crash, edit journal)
-  if sent is some(message) { @network.send(packet.to.other(), message, journal.size) }
+  if sent is some(message) { @network.send(packet.to.other(), message, journal) }
 }
 
 pub fn Lock.lose(edit self, at: Int, edit journal: Journal) {
@@ -157,8 +157,7 @@ pub fn Lock.lose(edit self, at: Int, edit journal: Journal) {
   claim is_journaled(old self, self, old journal, journal)
   claim adds_no_press(old journal, journal)
 
-  packet = @network.remove(at)
-  journal.push(:at(packet.to, :lost(packet.message)))
+  @network.lose(at, edit journal)
 }
 
 pub fn Lock.delay(edit self, at: Int, until: Int, edit journal: Journal) {
@@ -166,9 +165,7 @@ pub fn Lock.delay(edit self, at: Int, until: Int, edit journal: Journal) {
   claim is_journaled(old self, self, old journal, journal)
   claim adds_no_press(old journal, journal)
 
-  packet = @network.ready[at]
-  @network.delay(at, until)
-  journal.push(:at(packet.to, :delayed(packet.message, until)))
+  @network.delay(at, until, edit journal)
 }
 
 // Adds a copy of a packet, and holds the copy back.
@@ -177,7 +174,5 @@ pub fn Lock.duplicate(edit self, at: Int, until: Int, edit journal: Journal) {
   claim is_journaled(old self, self, old journal, journal)
   claim adds_no_press(old journal, journal)
 
-  packet = @network.ready[at]
-  journal.push(:at(packet.to, :copied(packet.message, until)))
-  @network.duplicate(at, until, journal.size)
+  @network.duplicate(at, until, edit journal)
 }

@@ -1,4 +1,5 @@
 import ./controller { Message }
+import ./network { never_held }
 import ./steps { Step, fetch, in_flight, take_step }
 
 // Runs one side until it has issued its grant.
@@ -45,7 +46,7 @@ test "a grant that was saved but never sent goes out after the restart" {
 
   lock.start(:upper, edit journal)
   lock.tick(:upper, none, edit journal)
-  expect lock.timetable() == [(:lower, :grant(1), 0)]
+  expect lock.timetable() == [(:lower, :grant(1), never_held)]
 }
 
 test "a delayed packet is overtaken" {
@@ -53,7 +54,7 @@ test "a delayed packet is overtaken" {
   lock.finish_turn(:upper, edit journal)
   lock.delay(0, 50, edit journal)
   for _ in 0..4 { lock.tick(:upper, none, edit journal) }
-  expect in_flight(lock).map(packet => packet.due) == [50, 0]
+  expect in_flight(lock).map(packet => packet.due) == [50, never_held]
 }
 
 test "one gate is shut after every step of any history" (steps: List<Step>) {

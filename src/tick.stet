@@ -82,22 +82,23 @@ fn run_network(edit faults: any FaultSource, edit lock: Lock, now: Int, edit jou
   claim starts_nobody(old lock, lock)
   claim if is_calm { are_running(lock) and has_taken_arrivals(old lock, lock) }
 
-  lock.release(now)
+  arrivals = lock.release(now)
   prove is_journaled(old lock, lock, journal, journal)
   prove loses_no_ground(old lock, lock)
   spec released = lock
   spec packets = lock.network.ready
-  for at in reverse 0..lock.network.ready.size {
+  for at in arrivals {
+    spec left = _rest.left
+
     invariant faults.is_calm() == (old faults).is_calm()
     invariant is_journaled(old lock, lock, old journal, journal)
     invariant ticks_in(journal) == ticks_in(old journal)
     invariant leaves_offers(old lock, lock)
     invariant adds_no_press(old journal, journal) and leaves_holds(old lock, lock)
     invariant starts_nobody(old lock, lock)
-    invariant at <= lock.network.ready.size
+    invariant left <= packets.size and packets[..left].is_prefix_of(lock.network.ready)
     invariant if is_calm {
-      lock.network.ready[..at] == packets[..at]
-        and has_delivered(released, lock, packets[at..], lock.network.ready[at..])
+      has_delivered(released, lock, packets[left..], lock.network.ready[left..])
     }
 
     packet = lock.network.ready[at]
