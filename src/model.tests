@@ -72,7 +72,7 @@ fn Model.arrive(edit self, cues: [Cue], now: Int, packet: Packet) {
   }
 
   if cues.any(
-    cue => cue.side == packet.to and cue.fault is :cut(last) and cue.tick <= now <= last
+    cue => cue.side == packet.to and cue.fault is :blockage(:cut, last) and cue.tick <= now <= last
   ) {
     @lock.lose(place, edit @journal)
   } else {
@@ -81,7 +81,9 @@ fn Model.arrive(edit self, cues: [Cue], now: Int, packet: Packet) {
 }
 
 fn Model.work(edit self, cues: [Cue], now: Int, side: Side) {
-  if not cues.any(cue => cue.side == side and cue.fault is :jam(last) and cue.tick <= now <= last) {
+  if not cues.any(
+    cue => cue.side == side and cue.fault is :blockage(:jam, last) and cue.tick <= now <= last
+  ) {
     @lock.move_gate(side, edit @journal)
   }
 
@@ -106,8 +108,8 @@ pub fn drawn_cues(seed: Int, ticks: Int) -> List<Cue> {
       var faults = List<Fault>()
       for _ in 0..2 {
         last = min(now + rng.below(5), ticks)
-        if rng.below(30) == 0 { faults.push(:jam(last)) }
-        if rng.below(30) == 0 { faults.push(:cut(last)) }
+        if rng.below(30) == 0 { faults.push(:blockage(:jam, last)) }
+        if rng.below(30) == 0 { faults.push(:blockage(:cut, last)) }
         if rng.below(15) == 0 { faults.push(:crash(drawn_point(edit rng))) }
         if rng.below(4) == 0 { faults.push(:start) }
         if rng.below(100) < press_percent { faults.push(:press) }

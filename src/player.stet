@@ -1,7 +1,7 @@
 // Chooses faults from a script, and keeps track of the lines that acted.
 import ./controller { Message }
 import ./fault_source { Fate, FaultSource, pass }
-import ./script { Cue, Fault, Line }
+import ./script { Blockage, Cue, Fault, Line }
 import ./sides { BySide, Side }
 import ./spans { Span, Spans }
 import ./station { CrashPoint, Station }
@@ -16,7 +16,7 @@ type Occasion = (Int, Int, Int, Int)
 
 fn occasion_of(cue: Cue) -> Occasion {
   (kind, number) = match cue.fault {
-    :jam(_) | :cut(_) => (0, 0)
+    :blockage(_, _) => (0, 0)
     :start => (1, 0)
     :message(:grant(number), _) => (2, number)
     :message(:ack(number), _) => (3, number)
@@ -52,8 +52,8 @@ pub type Player {
 
   claim every side: Side {
     every tick: Int {
-      @jammed.at(side).covers(tick) == is_jammed(@lines, side, tick)
-        and @cut.at(side).covers(tick) == is_cut(@lines, side, tick)
+      @jammed.at(side).covers(tick) == is_blocked(@lines, :jam, side, tick)
+        and @cut.at(side).covers(tick) == is_blocked(@lines, :cut, side, tick)
     }
   }
 
@@ -68,15 +68,12 @@ spec fn TickLines.fits(self, lines: [Line]) -> Bool {
     and every at in 0..lines.size { (lines[at].cue.tick == @tick) == (@start <= at < @end) }
 }
 
-spec fn is_jammed(lines: [Line], side: Side, tick: Int) -> Bool {
+spec fn is_blocked(lines: [Line], kind: Blockage, side: Side, tick: Int) -> Bool {
   any line in lines {
-    line.cue.side == side and line.cue.fault is :jam(last) and line.cue.tick <= tick <= last
-  }
-}
-
-spec fn is_cut(lines: [Line], side: Side, tick: Int) -> Bool {
-  any line in lines {
-    line.cue.side == side and line.cue.fault is :cut(last) and line.cue.tick <= tick <= last
+    line.cue.side == side
+      and line.cue.fault is :blockage(named, last)
+      and named == kind
+      and line.cue.tick <= tick <= last
   }
 }
 
@@ -103,26 +100,28 @@ pub fn Player.new(take lines: List<Line>) -> Player {
   claim is_permutation(result.lines, old lines) and result.marks.all(mark => mark == :waiting)
 
   lines.sort_with((line, other) => occasion_of(line.cue) < occasion_of(other.cue))
-  jammed = BySide { upper: jams_at(lines, :upper), lower: jams_at(lines, :lower) }
-  cut = BySide { upper: cuts_at(lines, :upper), lower: cuts_at(lines, :lower) }
+  jammed = BySide {
+    upper: blocked_ticks(lines, :jam, :upper),
+    lower: blocked_ticks(lines, :jam, :lower),
+  }
+
+  cut = BySide {
+    upper: blocked_ticks(lines, :cut, :upper),
+    lower: blocked_ticks(lines, :cut, :lower),
+  }
+
   current = lines_for(lines, 1)
   Player { marks: List.filled(lines.size, Mark.waiting), lines, jammed, cut, current }
 }
 
-fn jams_at(lines: [Line], side: Side) -> Spans {
-  claim every tick: Int { result.covers(tick) == is_jammed(lines, side, tick) }
+fn blocked_ticks(lines: [Line], kind: Blockage, side: Side) -> Spans {
+  claim every tick: Int { result.covers(tick) == is_blocked(lines, kind, side, tick) }
 
   Spans.of(lines.filter_map(line => match line.cue.fault {
-    :jam(last) if line.cue.side == side => Span { first: line.cue.tick, last }
-    else => none
-  }))
-}
-
-fn cuts_at(lines: [Line], side: Side) -> Spans {
-  claim every tick: Int { result.covers(tick) == is_cut(lines, side, tick) }
-
-  Spans.of(lines.filter_map(line => match line.cue.fault {
-    :cut(last) if line.cue.side == side => Span { first: line.cue.tick, last }
+    :blockage(named, last) if named == kind and line.cue.side == side => Span {
+      first: line.cue.tick,
+      last,
+    }
     else => none
   }))
 }
@@ -149,7 +148,7 @@ pub Player is FaultSource {
     spec cue = Cue { tick: now, side: station.side, fault: :message(message, result) }
     claim @lines == old @lines
     claim if @marks == old @marks {
-      result == if is_cut(@lines, station.side, now) { :lose } else { pass }
+      result == if is_blocked(@lines, :cut, station.side, now) { :lose } else { pass }
     } else if result is :arrive(_, some(_)) and not station.is_running() {
       has_used(old self, self, cue, :fell_short)
     } else {
@@ -196,7 +195,7 @@ pub Player is FaultSource {
 
   fn jams(edit self, now: Int, station: Station) -> Bool {
     claim @lines == old @lines and @marks == old @marks
-    claim result == is_jammed(@lines, station.side, now)
+    claim result == is_blocked(@lines, :jam, station.side, now)
 
     @jammed.at(station.side).has(now)
   }
@@ -268,15 +267,13 @@ pub fn Player.unmet_lines(self) -> List<Int> {
     result.has(number) == any at in 0..@lines.size {
       @lines[at].number == number
         and @marks[at] != :acted
-        and @lines[at].cue.fault is not (:jam(_) | :cut(_))
+        and @lines[at].cue.fault is not :blockage(_, _)
     }
   }
 
   var numbers = List<Int>()
   for at, line in @lines {
-    if @marks[at] != :acted and line.cue.fault is not (:jam(_) | :cut(_)) {
-      numbers.push(line.number)
-    }
+    if @marks[at] != :acted and line.cue.fault is not :blockage(_, _) { numbers.push(line.number) }
   }
 
   numbers.sort()

@@ -97,7 +97,7 @@ fn compare_with_model(seed: Int, ticks: Int) {
   var model = Model {}, unmet_lines = List<Int>()
   for now in 1..=ticks { model.tick(cues, now) }
   for at, cue in cues {
-    if not model.met.has(at) and cue.fault is not (:jam(_) | :cut(_)) { unmet_lines.push(at + 2) }
+    if not model.met.has(at) and cue.fault is not :blockage(_, _) { unmet_lines.push(at + 2) }
   }
 
   expect played(script_of(ticks, cues)) == (model.journal, unmet_lines)

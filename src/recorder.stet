@@ -62,7 +62,7 @@ Recorder is FaultSource {
 
   fn jams(edit self, now: Int, station: Station) -> Bool {
     is_jammed = @faults.jams(now, station)
-    if is_jammed and not station.gate.is_at_rest() { @note(now, station, :jam(now)) }
+    if is_jammed and not station.gate.is_at_rest() { @note(now, station, :blockage(:jam, now)) }
     is_jammed
   }
 

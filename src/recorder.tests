@@ -52,9 +52,9 @@ test "a recording has no line that its run could do without" {
 fn stage_of(cue: Cue) -> Int {
   match cue.fault {
     :start => Int(cue.side)
-    :message(_, _) | :cut(_) => 2
+    :message(_, _) | :blockage(:cut, _) => 2
     :press => panic("a seed has no presses")
-    :jam(_) => 3 + 2 * Int(cue.side)
+    :blockage(:jam, _) => 3 + 2 * Int(cue.side)
     :crash(_) => 4 + 2 * Int(cue.side)
   }
 }

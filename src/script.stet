@@ -7,15 +7,18 @@ import ./sides { Side }
 import ./simulation { Ticks }
 import ./station { CrashPoint }
 
+// A jam blocks a gate, and a cut blocks the messages to a side. Unlike other faults, a blockage may
+// last for a range of ticks, and needn't find anything to block.
+pub type Blockage = jam | cut
+
 pub type Fault =
-  | jam(last_tick: Int)
-  | cut(last_tick: Int)
+  | blockage(Blockage, last_tick: Int)
   | crash(CrashPoint)
   | start
   | press
   | message(Message, Fate)
 
-// What one line asks for. A jam or a cut lasts from `tick` to its own last tick.
+// What one line asks for. A blockage lasts from `tick` to its own last tick.
 pub data Cue { tick: Int, side: Side, fault: Fault }
 
 pub data Line { number: Int, cue: Cue }
@@ -83,8 +86,8 @@ fn parse_cue(words: [Str], ticks: Int) -> Cue {
 
   side = Side.from_name(words.get(1) else fail Problem.bad_side) else fail Problem.bad_side
   fault: Fault = match words[2..] {
-    ["jam"] => :jam(last_tick)
-    ["cut"] => :cut(last_tick)
+    ["jam"] => :blockage(:jam, last_tick)
+    ["cut"] => :blockage(:cut, last_tick)
     ["start"] => :start
     ["open"] => :press
     ["crash", ..] => :crash(parse_point(words[3..]))
@@ -93,7 +96,7 @@ fn parse_cue(words: [Str], ticks: Int) -> Cue {
     else => fail Problem.bad_fault
   }
 
-  if to is not none and fault is not (:jam(_) | :cut(_)) { fail Problem.stray_range }
+  if to is not none and fault is not :blockage(_, _) { fail Problem.stray_range }
   Cue { tick, side, fault }
 }
 
@@ -135,7 +138,7 @@ fn parse_point(words: [Str]) -> CrashPoint {
 // The line that `parse` reads as this cue.
 pub fn Cue.line(self) -> Text {
   ticks = match @fault {
-    :jam(last_tick) | :cut(last_tick) if last_tick != @tick => "{@tick}-{last_tick}"
+    :blockage(_, last_tick) if last_tick != @tick => "{@tick}-{last_tick}"
     else => "{@tick}"
   }
 
@@ -144,8 +147,7 @@ pub fn Cue.line(self) -> Text {
 
 fn fault_text(fault: Fault) -> Text {
   match fault {
-    :jam(_) => "jam"
-    :cut(_) => "cut"
+    :blockage(kind, _) => kind.name
     :crash(point) => crash_text(point)
     :start => "start"
     :press => "open"

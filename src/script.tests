@@ -4,8 +4,8 @@ fn cue_of(line: Str) -> Cue { parse("ticks 20\n{line}").lines[0].cue }
 fn fault_of(words: Str) -> Fault { cue_of("5 upper {words}").fault }
 
 test fault_of {
-  "jam"                              => :jam(5)
-  "cut"                              => :cut(5)
+  "jam"                              => :blockage(:jam, 5)
+  "cut"                              => :blockage(:cut, 5)
   "start"                            => :start
   "open"                             => :press
   "crash"                            => :crash(:after_all)
@@ -24,8 +24,8 @@ test fault_of {
 }
 
 test cue_of {
-  "1-20 lower jam" => Cue { tick: 1, side: :lower, fault: :jam(20) }
-  "7-7 upper cut"  => Cue { tick: 7, side: :upper, fault: :cut(7) }
+  "1-20 lower jam" => Cue { tick: 1, side: :lower, fault: :blockage(:jam, 20) }
+  "7-7 upper cut"  => Cue { tick: 7, side: :upper, fault: :blockage(:cut, 7) }
   "20 lower start" => Cue { tick: 20, side: :lower, fault: :start }
 }
 
@@ -35,7 +35,7 @@ test "comments, blank lines and extra white space are skipped, and still counted
     ticks: 9,
     lines: [
       Line { number: 4, cue: Cue { tick: 9, side: :lower, fault: :start } },
-      Line { number: 7, cue: Cue { tick: 2, side: :upper, fault: :cut(2) } },
+      Line { number: 7, cue: Cue { tick: 2, side: :upper, fault: :blockage(:cut, 2) } },
     ],
   }
 }
