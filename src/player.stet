@@ -1,7 +1,7 @@
 // Chooses faults from a script, and keeps track of the lines that acted.
 import ./controller { Message }
 import ./fault_source { Fate, FaultSource, pass }
-import ./script { Blockage, Cue, Fault, Line }
+import ./script { Blockage, Cue, Line }
 import ./sides { BySide, Side }
 import ./spans { Span, Spans }
 import ./station { CrashPoint, Station }
@@ -11,20 +11,31 @@ type Mark =
   | acted
   | fell_short  // It took its message, but its crash found the controller down.
 
-// What a line waits for: its tick, its side, its kind of fault, and its message's number.
-type Occasion = (Int, Int, Int, Int)
+// The kinds of event that a line can wait for. A blockage waits for nothing.
+type Trigger = nothing | start | grant | ack | press | step
+
+// What a line waits for, whatever it then does. Only a grant or an ack has a number.
+data Occasion { tick: Int, side: Side, trigger: Trigger, number: Int = 0 }
+
+// Any order would do that goes by ticks first, and keeps the lines for one occasion together.
+fn Occasion.key(self) -> (Int, Int, Int, Int) { (@tick, Int(@side), Int(@trigger), @number) }
+
+fn arrival_of(message: Message, tick: Int, side: Side) -> Occasion {
+  match message {
+    :grant(number) => Occasion { tick, side, trigger: :grant, number }
+    :ack(number) => Occasion { tick, side, trigger: :ack, number }
+  }
+}
 
 fn occasion_of(cue: Cue) -> Occasion {
-  (kind, number) = match cue.fault {
-    :blockage(_, _) => (0, 0)
-    :start => (1, 0)
-    :message(:grant(number), _) => (2, number)
-    :message(:ack(number), _) => (3, number)
-    :press => (4, 0)
-    :crash(_) => (5, 0)
+  Cue { tick, side, fault } = cue
+  match fault {
+    :blockage(_, _) => Occasion { tick, side, trigger: :nothing }
+    :start => Occasion { tick, side, trigger: :start }
+    :message(message, _) => arrival_of(message, tick, side)
+    :press => Occasion { tick, side, trigger: :press }
+    :crash(_) => Occasion { tick, side, trigger: :step }
   }
-
-  (cue.tick, Int(cue.side), kind, number)
 }
 
 // The positions of one tick's lines are `start..end`.
@@ -59,7 +70,9 @@ pub type Player {
 
 spec fn are_in_order(lines: [Line]) -> Bool {
   every j in 0..lines.size {
-    every i in 0..j { occasion_of(lines[i].cue) <= occasion_of(lines[j].cue) }
+    every i in 0..j {
+      occasion_of(lines[i].cue).key() <= occasion_of(lines[j].cue).key()
+    }
   }
 }
 
@@ -85,6 +98,10 @@ spec fn Player.is_waiting(self, at: Int, now: Int, side: Side) -> Bool {
     and @marks[at] == :waiting
 }
 
+spec fn Player.waits_for(self, at: Int, occasion: Occasion) -> Bool {
+  @is_waiting(at, occasion.tick, occasion.side) and occasion_of(@lines[at].cue) == occasion
+}
+
 // Whether one line that was waiting with this fault has got this mark, and no other has changed.
 spec fn has_used(before: Player, after: Player, cue: Cue, mark: Mark) -> Bool {
   any at in 0..before.lines.size {
@@ -99,7 +116,7 @@ spec fn acted_count(marks: [Mark]) -> Int { marks.count(mark => mark == :acted) 
 pub fn Player.new(take lines: List<Line>) -> Player {
   claim is_permutation(result.lines, old lines) and result.marks.all(mark => mark == :waiting)
 
-  lines.sort_with((line, other) => occasion_of(line.cue) < occasion_of(other.cue))
+  lines.sort_with((line, other) => occasion_of(line.cue).key() < occasion_of(other.cue).key())
   jammed = BySide {
     upper: blocked_ticks(lines, :jam, :upper),
     lower: blocked_ticks(lines, :jam, :lower),
@@ -139,7 +156,7 @@ pub Player is FaultSource {
     }
 
     if station.is_running() { return false }
-    at = @next_line(now, station.side, :start) else return false
+    at = @next_line(Occasion { tick: now, side: station.side, trigger: :start }) else return false
     @marks[at] = :acted
     true
   }
@@ -155,8 +172,8 @@ pub Player is FaultSource {
       has_used(old self, self, cue, :acted)
     }
 
-    found = @next_line(now, station.side, :message(message, pass))
-    if found is some(at) and @lines[at].cue.fault is :message(_, fate) {
+    found = @next_line(arrival_of(message, now, station.side))
+    if found is some(at) and @lines[at].cue.fate() is some(fate) {
       is_too_late = fate is :arrive(_, some(_)) and not station.is_running()
       @marks[at] = if is_too_late { :fell_short } else { :acted }
       return fate
@@ -215,33 +232,26 @@ pub Player is FaultSource {
     }
 
     if not station.is_running() { return none }
-    at = try @next_line(now, station.side, :crash(:after_all))
-    :crash(point) = @lines[at].cue.fault else panic("the line that was found is a crash")
+    at = try @next_line(Occasion { tick: now, side: station.side, trigger: :step })
     @marks[at] = :acted
-    point
+    @lines[at].cue.step_crash()
   }
 }
 
-// Finds the first line that's still waiting for the same occasion as `like`, whatever its fate or
-// crash point. It only bisects, since a tick may have any number of lines and arrivals.
-fn Player.next_line(edit self, now: Int, side: Side, like: Fault) -> Int? {
-  spec occasion = occasion_of(Cue { tick: now, side, fault: like })
+// Finds the first line that's still waiting for this occasion. It only bisects, since a tick may
+// have any number of lines and arrivals.
+fn Player.next_line(edit self, occasion: Occasion) -> Int? {
   claim @lines == old @lines and @marks == old @marks
-  claim if result is some(at) {
-    @is_waiting(at, now, side) and occasion_of(@lines[at].cue) == occasion
-  }
+  claim if result is some(at) { @waits_for(at, occasion) }
+  claim every at in 0..(result else @lines.size) { not @waits_for(at, occasion) }
 
-  claim every at in 0..(result else @lines.size) {
-    not (@is_waiting(at, now, side) and occasion_of(@lines[at].cue) == occasion)
-  }
-
-  @turn_to(now)
+  @turn_to(occasion.tick)
   TickLines { start, end, .. } = @current
   if start == end { return none }
 
-  wanted = occasion_of(Cue { tick: now, side, fault: like })
-  first = start + @lines[start..end].partition_point(line => occasion_of(line.cue) < wanted)
-  past = first + @lines[first..end].partition_point(line => occasion_of(line.cue) == wanted)
+  key = occasion.key()
+  first = start + @lines[start..end].partition_point(line => occasion_of(line.cue).key() < key)
+  past = first + @lines[first..end].partition_point(line => occasion_of(line.cue) == occasion)
   at = first + @marks[first..past].partition_point(mark => mark != :waiting)
   if at < past { at } else { none }
 }

@@ -21,6 +21,16 @@ pub type Fault =
 // What one line asks for. A blockage lasts from `tick` to its own last tick.
 pub data Cue { tick: Int, side: Side, fault: Fault }
 
+// What becomes of the message that the cue names, if it names one.
+pub fn Cue.fate(self) -> Fate? {
+  if @fault is :message(_, fate) { fate } else { none }
+}
+
+// Where the cue cuts its controller's own step short, if it does.
+pub fn Cue.step_crash(self) -> CrashPoint? {
+  if @fault is :crash(point) { point } else { none }
+}
+
 pub data Line { number: Int, cue: Cue }
 
 pub data Script { ticks: Ticks, lines: List<Line> }  // The lines are in the order written.
