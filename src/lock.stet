@@ -4,7 +4,8 @@ import ./controller { Record }
 import ./gate { Gate, travel }
 import ./journal { Journal }
 import ./network { Arrivals, Network, has_sent }
-import ./proofs/presses { adds_no_press, leaves_holds }
+import ./proofs/presses { adds_no_press, are_both_holds_intact }
+import ./proofs/repeats { repeat_limit, ticks_to_repeat }
 import ./proofs/replay { is_journaled }
 import ./sides { BySide, Side }
 import ./station { CrashPoint, Station }
@@ -70,11 +71,6 @@ spec fn is_handed_to(lock: Lock, side: Side) -> Bool {
     and lock.stations.at(side.other()).saved.standing == :waiting
 }
 
-// It's 0 unless the station's controller is running and offering.
-pub spec fn ticks_to_repeat(station: Station) -> Int {
-  if station.controller is some(running) and running.phase is :offering(left) { left } else { 0 }
-}
-
 // Both gates are shut, the upper side has authority, and neither controller has started.
 pub fn Lock.new() -> Lock {
   upper = Station.new(:upper, Record { standing: :holding, number: 0 })
@@ -99,6 +95,7 @@ pub fn Lock.widest_gap(self) -> Int { max(@stations.upper.gate.gap, @stations.lo
 
 pub fn Lock.start(edit self, side: Side, edit journal: Journal) {
   claim is_journaled(old self, self, old journal, journal)
+  claim adds_no_press(old journal, journal)
 
   @stations.at(side).start(edit journal)
 }
@@ -131,7 +128,7 @@ pub fn Lock.tick(edit self, side: Side, crash: CrashPoint?, edit journal: Journa
   claim if before.saved.standing == :offering and before.is_running() and crash is none {
     @stations.at(side).saved == before.saved
       and (has_sent(old @network, @network, side.other(), :grant(before.saved.number))
-        or 1 <= ticks_to_repeat(@stations.at(side)) < ticks_to_repeat(before) <= 4)
+        or 1 <= ticks_to_repeat(@stations.at(side)) < ticks_to_repeat(before) <= repeat_limit)
   }
 
   sent = @stations.at(side).tick(crash, edit journal)
@@ -144,7 +141,7 @@ pub fn Lock.release(edit self, now: Int) -> ignorable Arrivals { @network.releas
 pub fn Lock.deliver(edit self, at: Int, crash: CrashPoint?, edit journal: Journal) {
   require 0 <= at < @network.ready.size
   claim is_journaled(old self, self, old journal, journal)
-  claim adds_no_press(old journal, journal) and leaves_holds(old self, self)
+  claim adds_no_press(old journal, journal) and are_both_holds_intact(old self, self)
   claim @network.ready.size >= old @network.ready.size - 1
 
   packet = @network.remove(at)

@@ -5,7 +5,7 @@ import ./journal { Entry, Journal }
 import ./lock { Lock }
 import ./player { Player }
 import ./proofs/replay { Picture, picture_of, replayed }
-import ./recovery { recover }
+import ./recovery { recover, recovery_limit }
 import ./referee { Breach, Referee }
 import ./script { Script }
 import ./tick { run_tick }
@@ -69,9 +69,9 @@ pub fn play<E>(take script: Script, edit totals: Totals, show: fn(Observation) f
   player.unmet_lines()
 }
 
-// A run never hides an earlier run's longer recovery, and never adds one of more than 13 ticks.
+// A run never hides an earlier run's longer recovery, and never adds one that's over the limit.
 spec fn keeps_longest_recovery(before: Totals, after: Totals) -> Bool {
-  before.longest_recovery <= after.longest_recovery <= max(before.longest_recovery, 13)
+  before.longest_recovery <= after.longest_recovery <= max(before.longest_recovery, recovery_limit)
 }
 
 // `seed` is only for reporting a breach.

@@ -2,7 +2,7 @@
 import ./controller { Actions, Controller, Message, Record }
 import ./gate { Gate }
 import ./journal { Entry, Journal }
-import ./proofs/presses { adds_no_press, hold_of, keeps_hold, leaves_hold }
+import ./proofs/presses { adds_no_press, hold_of, is_hold_intact, spends_a_step_at_most }
 import ./proofs/replay { shows_change, shows_exchange }
 import ./sides { Side }
 
@@ -64,7 +64,7 @@ pub fn Station.tick(edit self, crash: CrashPoint?, edit journal: Journal) -> Mes
 
   claim shows_change(old self, self, old journal, journal)
   claim shows_exchange(@side, none, result, old journal, journal)
-  claim adds_no_press(old journal, journal) and keeps_hold(hold_of(old self), self)
+  claim adds_no_press(old journal, journal) and spends_a_step_at_most(hold_of(old self), self)
 
   var running = try @controller
   actions = running.tick(@gate.sensor())
@@ -84,7 +84,7 @@ pub fn Station.receive(
 
   claim shows_change(old self, self, old journal, journal)
   claim shows_exchange(@side, message, result, old journal, journal)
-  claim adds_no_press(old journal, journal) and leaves_hold(old self, self)
+  claim adds_no_press(old journal, journal) and is_hold_intact(old self, self)
 
   var running = @controller else {
     journal.push(:at(@side, :missed(message)))

@@ -6,8 +6,8 @@ import ./gate { travel }
 import ./journal { Journal, ticks_in }
 import ./lock { Lock, is_handed_over, is_turn_of }
 import ./proofs/presses {
-  adds_no_press, begins_holds, hold_of, holds_open, keeps_hold, leaves_holds, only_moves_holder,
-  starts_nobody,
+  adds_no_press, are_both_holds_intact, begins_holds, hold_of, honors_presses, only_moves_holder,
+  spends_a_step_at_most, starts_nobody,
 }
 import ./proofs/progress {
   are_running, deliveries_add_up, has_delivered, has_taken_arrivals, is_opening, is_set_to_open,
@@ -30,8 +30,8 @@ pub fn run_tick(edit faults: any FaultSource, edit lock: Lock, now: Int, edit jo
 
   // A press begins a full hold. Short of a crash, that only runs down by a step in each tick that
   // finds the gate fully open, and the gate stays ordered open until it has run out.
-  claim holds_open(old lock, lock, old journal, journal, :upper)
-  claim holds_open(old lock, lock, old journal, journal, :lower)
+  claim honors_presses(old lock, lock, old journal, journal, :upper)
+  claim honors_presses(old lock, lock, old journal, journal, :lower)
 
   // A calm tick brings the next grant's acceptance closer, or sees it accepted.
   claim if faults.is_calm() {
@@ -60,7 +60,7 @@ fn begin_tick(edit faults: any FaultSource, edit lock: Lock, now: Int, edit jour
   claim is_journaled(old lock, lock, old journal, journal)
   claim ticks_in(journal) == ticks_in(old journal) + 1
   claim leaves_offers(old lock, lock)
-  claim adds_no_press(old journal, journal) and leaves_holds(old lock, lock)
+  claim adds_no_press(old journal, journal) and are_both_holds_intact(old lock, lock)
   claim if (old faults).is_calm() { are_running(lock) and loses_no_ground(old lock, lock) }
 
   journal.push(:tick)
@@ -78,7 +78,7 @@ fn run_network(edit faults: any FaultSource, edit lock: Lock, now: Int, edit jou
   claim is_journaled(old lock, lock, old journal, journal)
   claim ticks_in(journal) == ticks_in(old journal)
   claim leaves_offers(old lock, lock)
-  claim adds_no_press(old journal, journal) and leaves_holds(old lock, lock)
+  claim adds_no_press(old journal, journal) and are_both_holds_intact(old lock, lock)
   claim starts_nobody(old lock, lock)
   claim if is_calm { are_running(lock) and has_taken_arrivals(old lock, lock) }
 
@@ -94,7 +94,7 @@ fn run_network(edit faults: any FaultSource, edit lock: Lock, now: Int, edit jou
     invariant is_journaled(old lock, lock, old journal, journal)
     invariant ticks_in(journal) == ticks_in(old journal)
     invariant leaves_offers(old lock, lock)
-    invariant adds_no_press(old journal, journal) and leaves_holds(old lock, lock)
+    invariant adds_no_press(old journal, journal) and are_both_holds_intact(old lock, lock)
     invariant starts_nobody(old lock, lock)
     invariant left <= packets.size and packets[..left].is_prefix_of(lock.network.ready)
     invariant if is_calm {
@@ -117,7 +117,7 @@ fn meet_fate(edit lock: Lock, at: Int, fate: Fate, edit journal: Journal) {
   require 0 <= at < lock.network.ready.size
   claim is_journaled(old lock, lock, old journal, journal)
   claim ticks_in(journal) == ticks_in(old journal)
-  claim adds_no_press(old journal, journal) and leaves_holds(old lock, lock)
+  claim adds_no_press(old journal, journal) and are_both_holds_intact(old lock, lock)
   claim starts_nobody(old lock, lock)
 
   // The packets that are still to come stay where they are.
@@ -187,8 +187,8 @@ fn run_stations(edit faults: any FaultSource, edit lock: Lock, now: Int, edit jo
   claim faults.is_calm() == (old faults).is_calm()
   claim adds_no_press(old journal, journal) and starts_nobody(old lock, lock)
   claim keeps_offering(old lock, lock, :upper) and keeps_offering(old lock, lock, :lower)
-  claim keeps_hold(hold_of((old lock).stations.upper), lock.stations.upper)
-  claim keeps_hold(hold_of((old lock).stations.lower), lock.stations.lower)
+  claim spends_a_step_at_most(hold_of((old lock).stations.upper), lock.stations.upper)
+  claim spends_a_step_at_most(hold_of((old lock).stations.lower), lock.stations.lower)
 
   work(edit faults, edit lock, :upper, now, edit journal)
   work(edit faults, edit lock, :lower, now, edit journal)
@@ -219,7 +219,7 @@ fn work(
   claim keeps_offering(old lock, lock, side)
 
   // Nor does one cut a hold short.
-  claim keeps_hold(hold_of((old lock).stations.at(side)), lock.stations.at(side))
+  claim spends_a_step_at_most(hold_of((old lock).stations.at(side)), lock.stations.at(side))
   claim adds_no_press(old journal, journal)
 
   // A controller that's down stays down.

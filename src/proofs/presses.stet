@@ -21,25 +21,29 @@ pub spec fn presses_in(journal: [Entry], side: Side) -> Int {
   journal.count(entry => entry == :at(side, :pressed))
 }
 
-// How many of the controller's steps must still find the gate fully open, up to the one that orders
-// it closed. A full hold has 5: the step from which the 4 ticks count, and then one for each.
+// The step from which a press's 4 ticks count, and then one for each. It mustn't be worked out from
+// the controller's `open_ticks`, or a slip there would change the rule too.
+const full_hold = 5
+
+// A station's hold is how many of its controller's steps must still find the gate fully open, up to
+// the one that orders it closed.
 pub spec fn hold_of(station: Station) -> Int {
   opaque
 
-  claim 0 <= result <= 5
+  claim 0 <= result <= full_hold
   claim if result > 0 { station.gate.order == :open }
 
   running = station.controller else return 0
   if station.gate.order != :open { return 0 }
   match running.phase {
-    :opening => 5
+    :opening => full_hold
     :open(left) if station.gate.gap == travel => left
     else => 0
   }
 }
 
 // The rule for a whole tick. A press in it begins a full hold.
-pub spec fn holds_open(
+pub spec fn honors_presses(
   before: Lock,
   after: Lock,
   earlier: [Entry],
@@ -48,26 +52,26 @@ pub spec fn holds_open(
 ) -> Bool {
   opaque
   is_pressed = presses_in(journal, side) > presses_in(earlier, side)
-  hold = if is_pressed { 5 } else { hold_of(before.stations.at(side)) }
-  keeps_hold(hold, after.stations.at(side))
+  hold = if is_pressed { full_hold } else { hold_of(before.stations.at(side)) }
+  spends_a_step_at_most(hold, after.stations.at(side))
 }
 
 // Whether a tick has left all of a hold, less one step if the gate is fully open, or else the
 // controller has crashed.
-pub spec fn keeps_hold(hold: Int, after: Station) -> Bool {
+pub spec fn spends_a_step_at_most(hold: Int, after: Station) -> Bool {
   step = if after.gate.gap == travel { 1 } else { 0 }
   not after.is_running() or hold_of(after) >= hold - step
 }
 
-// Whether neither side's hold has got shorter, other than by a crash.
-pub spec fn leaves_holds(before: Lock, after: Lock) -> Bool {
-  opaque
-  leaves_hold(before.stations.upper, after.stations.upper)
-    and leaves_hold(before.stations.lower, after.stations.lower)
+// Whether none of the hold has been spent, or else the controller has crashed.
+pub spec fn is_hold_intact(was: Station, now: Station) -> Bool {
+  not now.is_running() or hold_of(now) >= hold_of(was)
 }
 
-pub spec fn leaves_hold(was: Station, now: Station) -> Bool {
-  not now.is_running() or hold_of(now) >= hold_of(was)
+pub spec fn are_both_holds_intact(before: Lock, after: Lock) -> Bool {
+  opaque
+  is_hold_intact(before.stations.upper, after.stations.upper)
+    and is_hold_intact(before.stations.lower, after.stations.lower)
 }
 
 // A controller that was down still is.
@@ -86,7 +90,7 @@ pub spec fn begins_holds(before: Lock, after: Lock, earlier: [Entry], journal: [
   opaque
   every side: Side {
     if presses_in(journal, side) > presses_in(earlier, side) {
-      hold_of(after.stations.at(side)) == 5
+      hold_of(after.stations.at(side)) == full_hold
     } else {
       after.stations.at(side) == before.stations.at(side)
     }
@@ -105,12 +109,12 @@ pub proof fn holds_add_up(
   fourth: [Entry],
   side: Side,
 ) {
-  about holds_open(a, d, first, fourth, side), begins_holds(b, c, second, third)
+  about honors_presses(a, d, first, fourth, side), begins_holds(b, c, second, third)
 
-  require adds_no_press(first, second) and leaves_holds(a, b)
+  require adds_no_press(first, second) and are_both_holds_intact(a, b)
   require begins_holds(b, c, second, third)
   require adds_no_press(third, fourth) and starts_nobody(c, d)
-  require keeps_hold(hold_of(c.stations.at(side)), d.stations.at(side))
+  require spends_a_step_at_most(hold_of(c.stations.at(side)), d.stations.at(side))
 
-  claim holds_open(a, d, first, fourth, side)
+  claim honors_presses(a, d, first, fourth, side)
 }

@@ -1,8 +1,17 @@
 // What it means for a grant to be repeated, whatever the faults.
-import ../lock { Lock, ticks_to_repeat }
+import ../lock { Lock }
 import ../network { carries }
 import ../sides { Side }
 import ../station { Station }
+
+// The most ticks between two sends of a grant. It's the rule's own number, and mustn't be read from
+// the controller's `repeat_ticks`.
+pub const repeat_limit = 4
+
+// It's 0 unless the station's controller is running and offering.
+pub spec fn ticks_to_repeat(station: Station) -> Int {
+  if station.controller is some(running) and running.phase is :offering(left) { left } else { 0 }
+}
 
 // If the side had an offer on its disk, and is running with it still there, then its grant is on
 // the network and not held back, or else the next repeat has come closer.
@@ -15,7 +24,7 @@ pub spec fn keeps_offering(before: Lock, after: Lock, side: Side) -> Bool {
   }
 
   carries(after.network.ready, side.other(), :grant(was.saved.number))
-    or 1 <= ticks_to_repeat(now) < ticks_to_repeat(was) <= 4
+    or 1 <= ticks_to_repeat(now) < ticks_to_repeat(was) <= repeat_limit
 }
 
 // An offer's countdown is where it was, or where a start puts it, unless the offer has ended for
