@@ -100,12 +100,6 @@ pub fn Lock.start(edit self, side: Side, edit journal: Journal) {
   @stations.at(side).start(edit journal)
 }
 
-pub fn Lock.crash(edit self, side: Side, edit journal: Journal) {
-  claim is_journaled(old self, self, old journal, journal)
-
-  @stations.at(side).crash(edit journal)
-}
-
 pub fn Lock.press(edit self, side: Side, edit journal: Journal) {
   claim is_journaled(old self, self, old journal, journal)
 

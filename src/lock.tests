@@ -1,6 +1,6 @@
 import ./controller { Message }
 import ./network { never_held }
-import ./steps { Step, fetch, in_flight, take_step }
+import ./steps { Step, crash_between_steps, fetch, in_flight, take_step }
 
 // Runs one side until it has issued its grant.
 fn Lock.finish_turn(edit self, side: Side, edit journal: Journal) {
@@ -28,7 +28,7 @@ test "an old grant doesn't restore authority, even after a restart" {
   lock.deliver(fetch(edit lock, 1), none, edit journal)
   lock.move_gate(:upper, edit journal)
 
-  lock.crash(:lower, edit journal)
+  crash_between_steps(edit lock, :lower, edit journal)
   lock.start(:lower, edit journal)
   expect lock.timetable()[0] == (:lower, :grant(1), 99)
   lock.deliver(fetch(edit lock, 0), none, edit journal)

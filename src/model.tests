@@ -8,7 +8,7 @@ import ./network { Packet }
 import ./script { Cue, Fault }
 import ./sides { Side }
 import ./station { CrashPoint }
-import ./steps { in_flight }
+import ./steps { crash_between_steps, in_flight }
 
 pub data Model {
   lock: Lock = Lock.new(),
@@ -64,7 +64,7 @@ fn Model.arrive(edit self, cues: [Cue], now: Int, packet: Packet) {
       :arrive(again_at, crash) => {
         if again_at is some(until) { @lock.duplicate(place, until, edit @journal) }
         @lock.deliver(place, if crash == :after_all { none } else { crash }, edit @journal)
-        if crash == :after_all { @lock.crash(packet.to, edit @journal) }
+        if crash == :after_all { crash_between_steps(edit @lock, packet.to, edit @journal) }
       }
     }
 
@@ -90,7 +90,7 @@ fn Model.work(edit self, cues: [Cue], now: Int, side: Side) {
   for at, cue in cues {
     if cue.tick == now and cue.side == side and cue.fault is :crash(point) and @is_running(side) {
       @lock.tick(side, if point == :after_all { none } else { point }, edit @journal)
-      @lock.crash(side, edit @journal)
+      crash_between_steps(edit @lock, side, edit @journal)
       @met.add(at)
     }
   }

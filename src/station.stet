@@ -6,7 +6,7 @@ import ./proofs/presses { adds_no_press, hold_of, is_hold_intact, spends_a_step_
 import ./proofs/replay { shows_change, shows_exchange }
 import ./sides { Side }
 
-// Where a crash comes among a controller's actions.
+// Where a crash comes among a controller's actions. It only ever crashes in `tick` or `receive`.
 pub type CrashPoint = before_save | before_send | before_drive | after_all
 
 pub type Station {
@@ -41,12 +41,6 @@ pub fn Station.start(edit self, edit journal: Journal) {
   if @is_running() { return }
   @controller = Controller.start(@saved)
   journal.push(:at(@side, :started(@saved)))
-}
-
-pub fn Station.crash(edit self, edit journal: Journal) {
-  if not @is_running() { return }
-  @controller = none
-  journal.push(:at(@side, :crashed))
 }
 
 pub fn Station.move_gate(edit self, edit journal: Journal) {

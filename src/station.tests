@@ -27,6 +27,18 @@ test "a crash after all the actions keeps them all" {
   expect journal.last_items(2) == [:at(:lower, :ordered(:open)), :at(:lower, :crashed)]
 }
 
+test "a step that crashes before its save only takes the controller down" {
+  var journal = Journal()
+  var station = started(each(holding, waiting), edit journal)
+  for _ in 0..each(0..=6) { _ = station.tick(none, edit journal) }
+
+  before = station
+  journal.clear()
+  expect station.tick(:before_save, edit journal) is none
+  expect station.saved == before.saved and station.gate == before.gate and not station.is_running()
+  expect journal == [:at(:lower, :crashed)]
+}
+
 test "a controller that's down misses messages and ticks" {
   var journal = Journal()
   var station = Station.new(:lower, waiting)
@@ -39,7 +51,7 @@ test "the gate opens on its last order while the controller is down" {
   var journal = Journal()
   var station = started(waiting, edit journal)
   _ = station.receive(:grant(1), none, edit journal)
-  station.crash(edit journal)
+  _ = station.tick(:before_save, edit journal)
   for _ in 0..5 { station.move_gate(edit journal) }
   expect station.gate.sensor() == :open
 }
@@ -48,7 +60,7 @@ test "an order to open that's still pending at a crash can't outlive the authori
   var journal = Journal()
   var station = started(waiting, edit journal)
   _ = station.receive(:grant(1), none, edit journal)
-  station.crash(edit journal)
+  _ = station.tick(:before_save, edit journal)
   station.start(edit journal)
   expect station.tick(none, edit journal) is none
   expect station.tick(none, edit journal) == Message.grant(2)

@@ -31,11 +31,16 @@ pub fn fetch(edit lock: Lock, pick: Int) -> Int {
   lock.network.ready.find(packet) else panic("a packet is ready once it's due")
 }
 
+// Takes a controller down and does nothing else, by a step that crashes before its first action.
+pub fn crash_between_steps(edit lock: Lock, side: Side, edit journal: Journal) {
+  lock.tick(side, :before_save, edit journal)
+}
+
 pub fn take_step(edit lock: Lock, step: Step, edit journal: Journal) {
   packets = in_flight(lock).size
   match step {
     :start(side) => lock.start(side, edit journal)
-    :crash(side) => lock.crash(side, edit journal)
+    :crash(side) => crash_between_steps(edit lock, side, edit journal)
     :press(side) => lock.press(side, edit journal)
     :move_gate(side) => lock.move_gate(side, edit journal)
     :tick(side, crash) => lock.tick(side, crash, edit journal)
