@@ -1,14 +1,10 @@
 import ./controller { Sensor }
+import ./gate { Gate }
 import ./journal { Entry, Event, Journal }
 import ./lock { Lock }
 import ./recovery { recover }
+import ./runs { history, watch_ticks }
 import ./tick { run_tick }
-
-fn history(scenario: Scenario, seed: Int, ticks: Int) -> (Lock, Journal) {
-  var faults = Faults.new(scenario, seed), lock = Lock.new(), journal = Journal()
-  for now in 1..=ticks { run_tick(edit faults, edit lock, now, edit journal) }
-  (lock, journal)
-}
 
 fn fault_name(event: Event) -> Text? {
   match event {
@@ -120,11 +116,8 @@ test "a gate that has somewhere to go sticks in its share of the ticks" {
     :calm | :lossy | :slow | :echoes | :crashes | :blackout => 0
   }
 
-  var faults = Faults.new(scenario, 1), lock = Lock.new(), journal = Journal()
-  var driven = 0, stuck = 0
-  for now in 1..=long_run {
-    before = [lock.stations.upper.gate, lock.stations.lower.gate]
-    run_tick(edit faults, edit lock, now, edit journal)
+  var faults = Faults.new(scenario, 1), before = [Gate {}, Gate {}], driven = 0, stuck = 0
+  _ = watch_ticks(edit faults, long_run, lock => {
     after = [lock.stations.upper.gate, lock.stations.lower.gate]
     for at, gate in before {
       if gate.sensor() != (if gate.order == :open { Sensor.open } else { Sensor.shut }) {
@@ -132,7 +125,9 @@ test "a gate that has somewhere to go sticks in its share of the ticks" {
         if after[at].gap == gate.gap { stuck += 1 }
       }
     }
-  }
+
+    before = after
+  })
 
   expect is_about(jam, stuck, driven)
 }

@@ -1,6 +1,6 @@
 import ./controller { Message }
 import ./network { never_held }
-import ./steps { Step, crash_between_steps, fetch, in_flight, take_step }
+import ./steps { Step, crash_between_steps, fetch, in_flight, watch_steps }
 
 // Runs one side until it has issued its grant.
 fn Lock.finish_turn(edit self, side: Side, edit journal: Journal) {
@@ -11,7 +11,8 @@ fn Lock.finish_turn(edit self, side: Side, edit journal: Journal) {
   }
 }
 
-fn Lock.timetable(self) -> List<(Side, Message, Int)> {
+// Each packet's side, message and due tick.
+fn Lock.traffic(self) -> List<(Side, Message, Int)> {
   in_flight(self).map(packet => (packet.to, packet.message, packet.due))
 }
 
@@ -30,7 +31,7 @@ test "an old grant doesn't restore authority, even after a restart" {
 
   crash_between_steps(edit lock, :lower, edit journal)
   lock.start(:lower, edit journal)
-  expect lock.timetable()[0] == (:lower, :grant(1), 99)
+  expect lock.traffic()[0] == (:lower, :grant(1), 99)
   lock.deliver(fetch(edit lock, 0), none, edit journal)
   lock.move_gate(:lower, edit journal)
   expect lock.stations.lower.saved == Record { standing: :offering, number: 2 }
@@ -46,7 +47,7 @@ test "a grant that was saved but never sent goes out after the restart" {
 
   lock.start(:upper, edit journal)
   lock.tick(:upper, none, edit journal)
-  expect lock.timetable() == [(:lower, :grant(1), never_held)]
+  expect lock.traffic() == [(:lower, :grant(1), never_held)]
 }
 
 test "a delayed packet is overtaken" {
@@ -58,9 +59,7 @@ test "a delayed packet is overtaken" {
 }
 
 test "one gate is shut after every step of any history" (steps: List<Step>) {
-  var lock = Lock.new(), journal = Journal()
-  for step in steps {
-    take_step(edit lock, step, edit journal)
+  _ = watch_steps(steps, lock => {
     expect lock.stations.upper.gate.gap == 0 or lock.stations.lower.gate.gap == 0
-  }
+  })
 }

@@ -1,14 +1,13 @@
-import ./journal { Entry, Event, Journal }
-import ./lock { Lock }
+import ./journal { Event, Journal }
 import ./model { Model, drawn_cues }
-import ./script { Cue, Script, parse }
+import ./runs { after_ticks, script_of }
+import ./script { Script, parse }
 import ./simulation { Totals }
-import ./tick { run_tick }
 
 // Returns the journal of the faulty ticks, and the unmet lines.
 fn played(script: Script) -> (Journal, List<Int>) {
-  var player = Player.new(script.lines), lock = Lock.new(), journal = Journal()
-  for now in 1..=script.ticks { run_tick(edit player, edit lock, now, edit journal) }
+  var player = Player.new(script.lines)
+  (_, journal) = after_ticks(edit player, script.ticks)
   (journal, player.unmet_lines())
 }
 
@@ -86,10 +85,6 @@ test "a press at the lower side comes before the upper side's step" {
   (journal, _) = played(parse("ticks 6\n4 upper cut\n6 lower open"))
   expect journal.last_items(3)
     == [:at(:lower, :pressed), :at(:lower, :ordered(:open)), :at(:upper, :sent(:grant(1)))]
-}
-
-fn script_of(ticks: Int, cues: [Cue]) -> Script {
-  parse("ticks {ticks}\n" + cues.map(cue => cue.line()).join("\n"))
 }
 
 fn compare_with_model(seed: Int, ticks: Int) {

@@ -1,5 +1,5 @@
 import ./faults { Scenario }
-import ./script { Line, Script }
+import ./runs { script_of }
 import ./simulation { Observation, Totals }
 
 fn cues_of(plan: Plan) -> List<Cue> {
@@ -17,10 +17,9 @@ fn outcome_of_run(plan: Plan) -> Outcome {
 }
 
 fn outcome_of_play(ticks: Int, cues: [Cue]) -> Outcome {
-  lines = List.filled_by(cues.size, at => Line { number: at + 2, cue: cues[at] })
   var seen = List<Observation>(), totals = Totals {}
   unmet =
-    simulation.play(Script { ticks, lines }, edit totals, observation => seen.push(observation))
+    simulation.play(script_of(ticks, cues), edit totals, observation => seen.push(observation))
   Outcome { seen, totals, unmet }
 }
 

@@ -1,6 +1,6 @@
 import ./controller { Record }
 import ./sides { Side }
-import ./steps { Step, in_flight, take_step }
+import ./steps { Step, after_steps, in_flight }
 
 test "with no faults, the sides take turns" {
   var lock = Lock.new(), journal = Journal()
@@ -21,8 +21,7 @@ test "the slowest recovery starts from a grant that has only just been accepted"
 }
 
 test "after any history, a handover finishes" (steps: List<Step>) {
-  var lock = Lock.new(), journal = Journal()
-  for step in steps { take_step(edit lock, step, edit journal) }
+  var (lock, journal) = after_steps(steps)
 
   number = lock.handovers() + 1
   journal.clear()
@@ -66,8 +65,7 @@ fn plain_tick(edit lock: Lock, now: Int, edit journal: Journal) {
 }
 
 test "recovery runs as plain ticks do" (steps: List<Step>, now: u8) {
-  var lock = Lock.new(), journal = Journal()
-  for step in steps { take_step(edit lock, step, edit journal) }
+  var (lock, journal) = after_steps(steps)
 
   var plain_lock = copy lock, plain_journal = copy journal
   ticks = recover(edit lock, now, edit journal)

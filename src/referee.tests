@@ -1,9 +1,8 @@
 import ./controller { Record, Standing }
 import ./journal { Event, Journal }
-import ./lock { Lock }
 import ./recovery { recover }
 import ./sides { Side }
-import ./steps { Step, take_step }
+import ./steps { Step, after_steps }
 
 fn check_all(entries: [Entry]) {
   var referee = Referee.new()
@@ -143,8 +142,7 @@ test "a grant is old once its receiver has saved its number" {
 }
 
 test "it finds no breach in any history of the real lock" (steps: List<Step>) {
-  var lock = Lock.new(), journal = Journal()
-  for step in steps { take_step(edit lock, step, edit journal) }
+  var (lock, journal) = after_steps(steps)
   _ = recover(edit lock, 0, edit journal)
   check_all(journal)
 }

@@ -1,6 +1,6 @@
 import ./controller { Message }
 import ./model { drawn_cues }
-import ./script { Line }
+import ./runs { history, script_of }
 import ./sides { Side }
 
 fn totals_of(scenario: Scenario, seed: Int, faulty_ticks: Ticks) -> Totals {
@@ -40,8 +40,7 @@ test "a storm brings a restarted controller a grant that it has used and given a
 }
 
 test "a run shows the whole journal of its plan" (scenario: Scenario, seed: Int, faulty_ticks: u8) {
-  var faults = Faults.new(scenario, seed), lock = Lock.new(), journal = Journal()
-  for now in 1..=Int(faulty_ticks) { run_tick(edit faults, edit lock, now, edit journal) }
+  var (lock, journal) = history(scenario, seed, faulty_ticks)
   _ = recover(edit lock, faulty_ticks, edit journal)
 
   var totals = Totals {}, shown = Journal()
@@ -70,23 +69,23 @@ fn follow(edit awaited: List<Awaited>, seen: Observation) {
   if event is :copied(message, due) { awaited.push(Awaited { to: side, message, due }) }
 }
 
-fn check_timetable(plan: Plan) {
+fn follow_run(plan: Plan) {
   var totals = Totals {}, awaited = List<Awaited>()
   run(plan, edit totals, seen => follow(edit awaited, seen))
 }
 
 test "every message turns up when it's due" (scenario: Scenario, seed: Int, faulty_ticks: u8) {
-  check_timetable(Plan { scenario, seed, faulty_ticks })
+  follow_run(Plan { scenario, seed, faulty_ticks })
 }
 
 test "every message of a long run turns up when it's due" {
-  check_timetable(Plan { scenario: each(Scenario.all), seed: 1, faulty_ticks: 2000 })
+  follow_run(Plan { scenario: each(Scenario.all), seed: 1, faulty_ticks: 2000 })
 }
 
 test "a script's messages turn up when they're due, and in order" (seed: Int, ticks: u8) {
-  lines = drawn_cues(seed, ticks).map(cue => Line { number: 0, cue })
+  drawn = script_of(ticks, drawn_cues(seed, ticks))
   var totals = Totals {}, awaited = List<Awaited>()
-  _ = play(Script { ticks, lines }, edit totals, seen => follow(edit awaited, seen))
+  _ = play(drawn, edit totals, seen => follow(edit awaited, seen))
 }
 
 test "a breach is reported with its seed and tick" {

@@ -36,7 +36,22 @@ pub fn crash_between_steps(edit lock: Lock, side: Side, edit journal: Journal) {
   lock.tick(side, :before_save, edit journal)
 }
 
-pub fn take_step(edit lock: Lock, step: Step, edit journal: Journal) {
+// Takes a fresh lock through the steps, and shows it to `watch` after each.
+pub fn watch_steps(steps: [Step], watch: fn(Lock)) -> (Lock, Journal) {
+  var lock = Lock.new(), journal = Journal()
+  for step in steps {
+    take_step(edit lock, step, edit journal)
+    watch(lock)
+  }
+
+  (lock, journal)
+}
+
+pub fn after_steps(steps: [Step]) -> (Lock, Journal) {
+  watch_steps(steps, _ => {})
+}
+
+fn take_step(edit lock: Lock, step: Step, edit journal: Journal) {
   packets = in_flight(lock).size
   match step {
     :start(side) => lock.start(side, edit journal)
