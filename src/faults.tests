@@ -4,7 +4,6 @@ import ./journal { Entry, Event, Journal }
 import ./lock { Lock }
 import ./recovery { recover }
 import ./runs { history, watch_ticks }
-import ./tick { run_tick }
 
 fn fault_name(event: Event) -> Text? {
   match event {
@@ -172,14 +171,4 @@ test "in a blackout, both gates stay shut while the grant is repeated" {
   expect not journal.any(entry => entry is :at(_, :moved(_)))
   expect journal.count(entry => entry == :at(:upper, :sent(:grant(1)))) == 25
   expect lock.handovers() == 0
-}
-
-test "a packet that's held back is left alone until it's due" {
-  var faults = Faults.new(:calm, 1), lock = Lock.new(), journal = Journal()
-  for now in 1..=2 { run_tick(edit faults, edit lock, now, edit journal) }
-  lock.delay(0, 5, edit journal)
-  for now in 3..=5 {
-    run_tick(edit faults, edit lock, now, edit journal)
-    expect lock.handovers() == if now == 5 { 1 } else { 0 }
-  }
 }

@@ -50,14 +50,6 @@ test "a grant that was saved but never sent goes out after the restart" {
   expect lock.traffic() == [(:lower, :grant(1), never_held)]
 }
 
-test "a delayed packet is overtaken" {
-  var lock = Lock.new(), journal = Journal()
-  lock.finish_turn(:upper, edit journal)
-  lock.delay(0, 50, edit journal)
-  for _ in 0..4 { lock.tick(:upper, none, edit journal) }
-  expect in_flight(lock).map(packet => packet.due) == [50, never_held]
-}
-
 test "one gate is shut after every step of any history" (steps: List<Step>) {
   _ = watch_steps(steps, lock => {
     expect lock.stations.upper.gate.gap == 0 or lock.stations.lower.gate.gap == 0

@@ -1,3 +1,8 @@
+import ./faults { Faults }
+import ./runs { after_ticks, history }
+import ./steps { in_flight }
+import ./tick { run_tick }
+
 // Sends a grant to the lower side, with the entry that its station would write.
 fn Network.send_grant(edit self, number: Int, edit journal: Journal) {
   journal.push(:at(:upper, :sent(:grant(number))))
@@ -50,4 +55,22 @@ test "a copy's stamp is above that of the packet sent before it, and below the n
   network.send_grant(2, edit journal)
   expect network.ready[0].stamp < network.held.unordered()[0].stamp < network.ready[1].stamp
   expect network.drain(2) == [1, 1, 2]
+}
+
+// In these two, grant 1 is the only packet after tick 2.
+test "a delayed packet is overtaken" {
+  var (lock, journal) = history(:calm, 1, 2)
+  lock.delay(0, 50, edit journal)
+  for _ in 0..4 { lock.tick(:upper, none, edit journal) }
+  expect in_flight(lock).map(packet => packet.due) == [50, never_held]
+}
+
+test "a packet that's held back is left alone until it's due" {
+  var faults = Faults.new(:calm, 1)
+  var (lock, journal) = after_ticks(edit faults, 2)
+  lock.delay(0, 5, edit journal)
+  for now in 3..=5 {
+    run_tick(edit faults, edit lock, now, edit journal)
+    expect lock.handovers() == if now == 5 { 1 } else { 0 }
+  }
 }
