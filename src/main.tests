@@ -1,5 +1,8 @@
 // These tests run the real main on a simulated machine.
 import server/scenarios { CommandResult, run_command, write_file }
+import ./commands/output {
+  Summary, accepts, finishes_opening, hands_over, opening, printout, takes_over,
+}
 
 fn with_tool(scene: fn()) { scenarios.run(main, autostart: false, scene) }
 
@@ -169,67 +172,29 @@ test "a script brings an old grant to a controller that gave it away" with scena
     12 lower crash before-send   # it has saved, and grant 2 hasn't left
     15 lower start
     """
-  stdout = """
-        1  upper  starts from its record: holding 0
-        1  lower  starts from its record: waiting 0
-        1  upper  orders its gate to close
-        2  upper  saves its record: offering 1
-        2  upper  sends grant 1
-        3  lower  (incoming grant 1 will come again at tick 15)
-        3  lower  receives grant 1
-        3  lower  saves its record: holding 1
-        3  lower  sends ack 1
-        3  lower  orders its gate to open
-        3  lower  gate is 1/3 open
-        4  upper  receives ack 1
-        4  upper  saves its record: waiting 1
-        4  lower  gate is 2/3 open
-        5  lower  gate is fully open
-        9  lower  orders its gate to close
-       10  lower  gate is 2/3 open
-       11  lower  gate is 1/3 open
-       12  lower  gate is shut
-       12  lower  saves its record: offering 2
-       12  lower  CRASHES
-       15  lower  starts from its record: offering 2
-       15  lower  receives grant 1, an old copy
-       15  lower  sends ack 1
-       15  lower  sends grant 2
-       16  upper  receives ack 1
-       16  upper  receives grant 2
-       16  upper  saves its record: holding 2
-       16  upper  sends ack 2
-       16  upper  orders its gate to open
-       16  upper  gate is 1/3 open
-       17  --- the faults stop ---
-       17  lower  receives ack 2
-       17  lower  saves its record: waiting 2
-       17  upper  gate is 2/3 open
-       18  upper  gate is fully open
-       22  upper  orders its gate to close
-       23  upper  gate is 2/3 open
-       24  upper  gate is 1/3 open
-       25  upper  gate is shut
-       25  upper  saves its record: offering 3
-       25  upper  sends grant 3
-       26  lower  receives grant 3
-       26  lower  saves its record: holding 3
-       26  lower  sends ack 3
-       26  lower  orders its gate to open
-       26  lower  gate is 1/3 open
-       27  upper  receives ack 3
-       27  upper  saves its record: waiting 3
-       27  lower  gate is 2/3 open
-       28  lower  gate is fully open
-
-    handovers   3
-    messages    7 sent, 0 lost, 0 delayed, 1 repeated
-    crashes     1
-    old grants  1 refused
-    recovery    within 12 ticks of the faults stopping
-    The two gates were never open together.
-
-    """
+  events: List<Text> = [
+    opening,
+    "    3  lower  (incoming grant 1 will come again at tick 15)",
+    takes_over(3, :lower, 1),
+    "    9  lower  orders its gate to close",
+    "   10  lower  gate is 2/3 open",
+    "   11  lower  gate is 1/3 open",
+    "   12  lower  gate is shut",
+    "   12  lower  saves its record: offering 2",
+    "   12  lower  CRASHES",
+    "   15  lower  starts from its record: offering 2",
+    "   15  lower  receives grant 1, an old copy",
+    "   15  lower  sends ack 1",
+    "   15  lower  sends grant 2",
+    "   16  upper  receives ack 1",
+    accepts(16, :upper, 2),
+    "   17  --- the faults stop ---",
+    finishes_opening(17, :upper, 2),
+    "   22  upper  orders its gate to close",
+    hands_over(23, :upper, 3),
+  ]
+  summary = Summary { handovers: 3, sent: 7, repeated: 1, crashes: 1, old_grants: 1, recovery: 12 }
+  stdout = printout(events, summary)
   with_tool(() => expect play_file(text) == CommandResult { stdout })
 }
 
@@ -243,54 +208,36 @@ test "a script comes from standard input, with its lines in any order" with scen
     8-9 lower jam
     9 lower jam
     """
-  stdout = """
-        1  upper  starts from its record: holding 0
-        1  lower  starts from its record: waiting 0
-        1  upper  orders its gate to close
-        2  upper  saves its record: offering 1
-        2  upper  sends grant 1
-        3  lower  receives grant 1
-        3  lower  CRASHES
-        5  lower  starts from its record: waiting 0
-        6  upper  sends grant 1
-        7  lower  receives grant 1
-        7  lower  saves its record: holding 1
-        7  lower  sends ack 1
-        7  lower  orders its gate to open
-        7  lower  CRASHES
-        7  lower  gate is 1/3 open
-        8  upper  (incoming ack 1 is lost)
-       10  --- the faults stop ---
-       10  lower  starts from its record: holding 1
-       10  upper  sends grant 1
-       10  lower  gate is 2/3 open
-       10  lower  orders its gate to close
-       11  lower  receives grant 1, an old copy
-       11  lower  sends ack 1
-       11  lower  gate is 1/3 open
-       12  upper  receives ack 1
-       12  upper  saves its record: waiting 1
-       12  lower  gate is shut
-       12  lower  saves its record: offering 2
-       12  lower  sends grant 2
-       13  upper  receives grant 2
-       13  upper  saves its record: holding 2
-       13  upper  sends ack 2
-       13  upper  orders its gate to open
-       13  upper  gate is 1/3 open
-       14  lower  receives ack 2
-       14  lower  saves its record: waiting 2
-       14  upper  gate is 2/3 open
-       15  upper  gate is fully open
-
-    handovers   2
-    messages    7 sent, 1 lost, 0 delayed, 0 repeated
-    crashes     2
-    old grants  1 refused
-    recovery    within 6 ticks of the faults stopping
-    The two gates were never open together.
-
-    """
+  events: List<Text> = [
+    opening,
+    "    3  lower  receives grant 1",
+    "    3  lower  CRASHES",
+    "    5  lower  starts from its record: waiting 0",
+    "    6  upper  sends grant 1",
+    "    7  lower  receives grant 1",
+    "    7  lower  saves its record: holding 1",
+    "    7  lower  sends ack 1",
+    "    7  lower  orders its gate to open",
+    "    7  lower  CRASHES",
+    "    7  lower  gate is 1/3 open",
+    "    8  upper  (incoming ack 1 is lost)",
+    "   10  --- the faults stop ---",
+    "   10  lower  starts from its record: holding 1",
+    "   10  upper  sends grant 1",
+    "   10  lower  gate is 2/3 open",
+    "   10  lower  orders its gate to close",
+    "   11  lower  receives grant 1, an old copy",
+    "   11  lower  sends ack 1",
+    "   11  lower  gate is 1/3 open",
+    "   12  upper  receives ack 1",
+    "   12  upper  saves its record: waiting 1",
+    "   12  lower  gate is shut",
+    "   12  lower  saves its record: offering 2",
+    "   12  lower  sends grant 2",
+    takes_over(13, :upper, 2),
+  ]
+  summary = Summary { handovers: 2, sent: 7, lost: 1, crashes: 2, old_grants: 1, recovery: 6 }
+  stdout = printout(events, summary)
   with_tool(() => expect run_command("play -", input: text) == CommandResult { stdout })
 }
 
@@ -303,45 +250,40 @@ test "a message line takes its message from a cut" with scenarios {
     8 lower start
     8 upper ack 1 delay 12
     """
-  stdout = """
-        1  upper  starts from its record: holding 0
-        1  lower  starts from its record: waiting 0
-        1  upper  orders its gate to close
-        2  upper  saves its record: offering 1
-        2  upper  sends grant 1
-        3  lower  (incoming grant 1 is delayed until tick 7)
-        6  upper  sends grant 1
-        7  lower  (incoming grant 1 will come again at tick 500)
-        7  lower  receives grant 1
-        7  lower  saves its record: holding 1
-        7  lower  sends ack 1
-        7  lower  CRASHES
-        7  lower  (incoming grant 1 is lost)
-        8  lower  starts from its record: holding 1
-        8  upper  (incoming ack 1 is delayed until tick 12)
-        8  lower  orders its gate to close
-        9  --- the faults stop ---
-        9  lower  saves its record: offering 2
-        9  lower  sends grant 2
-       10  upper  receives grant 2
-       10  upper  saves its record: holding 2
-       10  upper  sends ack 2
-       10  upper  orders its gate to open
-       10  upper  gate is 1/3 open
-       11  lower  receives ack 2
-       11  lower  saves its record: waiting 2
-       11  upper  gate is 2/3 open
-       12  upper  receives ack 1
-       12  upper  gate is fully open
+  events: List<Text> = [
+    opening,
+    "    3  lower  (incoming grant 1 is delayed until tick 7)",
+    "    6  upper  sends grant 1",
+    "    7  lower  (incoming grant 1 will come again at tick 500)",
+    "    7  lower  receives grant 1",
+    "    7  lower  saves its record: holding 1",
+    "    7  lower  sends ack 1",
+    "    7  lower  CRASHES",
+    "    7  lower  (incoming grant 1 is lost)",
+    "    8  lower  starts from its record: holding 1",
+    "    8  upper  (incoming ack 1 is delayed until tick 12)",
+    "    8  lower  orders its gate to close",
+    "    9  --- the faults stop ---",
+    "    9  lower  saves its record: offering 2",
+    "    9  lower  sends grant 2",
+    accepts(10, :upper, 2),
+    "   11  lower  receives ack 2",
+    "   11  lower  saves its record: waiting 2",
+    "   11  upper  gate is 2/3 open",
+    "   12  upper  receives ack 1",
+    "   12  upper  gate is fully open",
+  ]
+  summary = Summary {
+    handovers: 2,
+    sent: 5,
+    lost: 1,
+    delayed: 2,
+    repeated: 1,
+    crashes: 1,
+    recovery: 4,
+  }
 
-    handovers   2
-    messages    5 sent, 1 lost, 2 delayed, 1 repeated
-    crashes     1
-    old grants  0 refused
-    recovery    within 4 ticks of the faults stopping
-    The two gates were never open together.
-
-    """
+  stdout = printout(events, summary)
   with_tool(() => expect play_file(text) == CommandResult { stdout })
 }
 
@@ -352,49 +294,23 @@ test "a message that's due twice takes its lines in order" with scenarios {
     7 lower grant 1 pass
     7 lower grant 1 lose
     """
-  stdout = """
-        1  upper  starts from its record: holding 0
-        1  lower  starts from its record: waiting 0
-        1  upper  orders its gate to close
-        2  upper  saves its record: offering 1
-        2  upper  sends grant 1
-        3  lower  (incoming grant 1 is delayed until tick 7)
-        6  upper  sends grant 1
-        7  lower  receives grant 1
-        7  lower  saves its record: holding 1
-        7  lower  sends ack 1
-        7  lower  orders its gate to open
-        7  lower  (incoming grant 1 is lost)
-        7  lower  gate is 1/3 open
-        8  --- the faults stop ---
-        8  upper  receives ack 1
-        8  upper  saves its record: waiting 1
-        8  lower  gate is 2/3 open
-        9  lower  gate is fully open
-       13  lower  orders its gate to close
-       14  lower  gate is 2/3 open
-       15  lower  gate is 1/3 open
-       16  lower  gate is shut
-       16  lower  saves its record: offering 2
-       16  lower  sends grant 2
-       17  upper  receives grant 2
-       17  upper  saves its record: holding 2
-       17  upper  sends ack 2
-       17  upper  orders its gate to open
-       17  upper  gate is 1/3 open
-       18  lower  receives ack 2
-       18  lower  saves its record: waiting 2
-       18  upper  gate is 2/3 open
-       19  upper  gate is fully open
-
-    handovers   2
-    messages    5 sent, 1 lost, 1 delayed, 0 repeated
-    crashes     0
-    old grants  0 refused
-    recovery    within 12 ticks of the faults stopping
-    The two gates were never open together.
-
-    """
+  events: List<Text> = [
+    opening,
+    "    3  lower  (incoming grant 1 is delayed until tick 7)",
+    "    6  upper  sends grant 1",
+    "    7  lower  receives grant 1",
+    "    7  lower  saves its record: holding 1",
+    "    7  lower  sends ack 1",
+    "    7  lower  orders its gate to open",
+    "    7  lower  (incoming grant 1 is lost)",
+    "    7  lower  gate is 1/3 open",
+    "    8  --- the faults stop ---",
+    finishes_opening(8, :lower, 1),
+    "   13  lower  orders its gate to close",
+    hands_over(14, :lower, 2),
+  ]
+  summary = Summary { handovers: 2, sent: 5, lost: 1, delayed: 1, recovery: 12 }
+  stdout = printout(events, summary)
   with_tool(() => expect play_file(text) == CommandResult { stdout })
 }
 
@@ -410,19 +326,17 @@ test "unmet lines are listed even with -q, and exit with 3" with scenarios {
     1-6 upper jam
     6 lower start
     """
-  stdout = """
-    handovers   2
-    messages    6 sent, 1 lost, 0 delayed, 1 repeated
-    crashes     1
-    old grants  1 refused
-    recovery    within 12 ticks of the faults stopping
-    The two gates were never open together.
-    line 3 is unmet
-    line 4 is unmet
-    line 6 is unmet
-    line 7 is unmet
+  summary = Summary {
+    handovers: 2,
+    sent: 6,
+    lost: 1,
+    repeated: 1,
+    crashes: 1,
+    old_grants: 1,
+    recovery: 12,
+  }
 
-    """
+  stdout = summary.text() + "line 3 is unmet\nline 4 is unmet\nline 6 is unmet\nline 7 is unmet\n"
   with_tool(() => expect play_file(text, "-q") == CommandResult { exit_code: 3, stdout })
 }
 
@@ -492,53 +406,22 @@ test "a press turns back a gate that was one tick from shut" with scenarios {
     ticks 12
     12 lower open
     """
-  stdout = """
-        1  upper  starts from its record: holding 0
-        1  lower  starts from its record: waiting 0
-        1  upper  orders its gate to close
-        2  upper  saves its record: offering 1
-        2  upper  sends grant 1
-        3  lower  receives grant 1
-        3  lower  saves its record: holding 1
-        3  lower  sends ack 1
-        3  lower  orders its gate to open
-        3  lower  gate is 1/3 open
-        4  upper  receives ack 1
-        4  upper  saves its record: waiting 1
-        4  lower  gate is 2/3 open
-        5  lower  gate is fully open
-        9  lower  orders its gate to close
-       10  lower  gate is 2/3 open
-       11  lower  gate is 1/3 open
-       12  lower  the keeper presses open
-       12  lower  orders its gate to open
-       12  lower  gate is 2/3 open
-       13  --- the faults stop ---
-       13  lower  gate is fully open
-       17  lower  orders its gate to close
-       18  lower  gate is 2/3 open
-       19  lower  gate is 1/3 open
-       20  lower  gate is shut
-       20  lower  saves its record: offering 2
-       20  lower  sends grant 2
-       21  upper  receives grant 2
-       21  upper  saves its record: holding 2
-       21  upper  sends ack 2
-       21  upper  orders its gate to open
-       21  upper  gate is 1/3 open
-       22  lower  receives ack 2
-       22  lower  saves its record: waiting 2
-       22  upper  gate is 2/3 open
-       23  upper  gate is fully open
-
-    handovers   2
-    messages    4 sent, 0 lost, 0 delayed, 0 repeated
-    crashes     0
-    old grants  0 refused
-    recovery    within 11 ticks of the faults stopping
-    The two gates were never open together.
-
-    """
+  events: List<Text> = [
+    opening,
+    takes_over(3, :lower, 1),
+    "    9  lower  orders its gate to close",
+    "   10  lower  gate is 2/3 open",
+    "   11  lower  gate is 1/3 open",
+    "   12  lower  the keeper presses open",
+    "   12  lower  orders its gate to open",
+    "   12  lower  gate is 2/3 open",
+    "   13  --- the faults stop ---",
+    "   13  lower  gate is fully open",
+    "   17  lower  orders its gate to close",
+    hands_over(18, :lower, 2),
+  ]
+  summary = Summary { handovers: 2, sent: 4, recovery: 11 }
+  stdout = printout(events, summary)
   with_tool(() => expect play_file(text) == CommandResult { stdout })
 }
 
@@ -549,51 +432,20 @@ test "a jammed gate obeys a press once it's free" with scenarios {
     11 lower open
     11 lower jam
     """
-  stdout = """
-        1  upper  starts from its record: holding 0
-        1  lower  starts from its record: waiting 0
-        1  upper  orders its gate to close
-        2  upper  saves its record: offering 1
-        2  upper  sends grant 1
-        3  lower  receives grant 1
-        3  lower  saves its record: holding 1
-        3  lower  sends ack 1
-        3  lower  orders its gate to open
-        3  lower  gate is 1/3 open
-        4  upper  receives ack 1
-        4  upper  saves its record: waiting 1
-        4  lower  gate is 2/3 open
-        5  lower  gate is fully open
-        9  lower  orders its gate to close
-       10  lower  gate is 2/3 open
-       11  lower  the keeper presses open
-       11  lower  orders its gate to open
-       12  --- the faults stop ---
-       12  lower  gate is fully open
-       16  lower  orders its gate to close
-       17  lower  gate is 2/3 open
-       18  lower  gate is 1/3 open
-       19  lower  gate is shut
-       19  lower  saves its record: offering 2
-       19  lower  sends grant 2
-       20  upper  receives grant 2
-       20  upper  saves its record: holding 2
-       20  upper  sends ack 2
-       20  upper  orders its gate to open
-       20  upper  gate is 1/3 open
-       21  lower  receives ack 2
-       21  lower  saves its record: waiting 2
-       21  upper  gate is 2/3 open
-       22  upper  gate is fully open
-
-    handovers   2
-    messages    4 sent, 0 lost, 0 delayed, 0 repeated
-    crashes     0
-    old grants  0 refused
-    recovery    within 11 ticks of the faults stopping
-    The two gates were never open together.
-
-    """
+  events: List<Text> = [
+    opening,
+    takes_over(3, :lower, 1),
+    "    9  lower  orders its gate to close",
+    "   10  lower  gate is 2/3 open",
+    "   11  lower  the keeper presses open",
+    "   11  lower  orders its gate to open",
+    "   12  --- the faults stop ---",
+    "   12  lower  gate is fully open",
+    "   16  lower  orders its gate to close",
+    hands_over(17, :lower, 2),
+  ]
+  summary = Summary { handovers: 2, sent: 4, recovery: 11 }
+  stdout = printout(events, summary)
   with_tool(() => expect play_file(text) == CommandResult { stdout })
 }
 
@@ -604,52 +456,26 @@ test "each press is shown, even at a gate that's already open" with scenarios {
     9 lower open   # the gate is still fully open
     3 lower open
     """
-  stdout = """
-        1  upper  starts from its record: holding 0
-        1  lower  starts from its record: waiting 0
-        1  upper  orders its gate to close
-        2  upper  saves its record: offering 1
-        2  upper  sends grant 1
-        3  lower  receives grant 1
-        3  lower  saves its record: holding 1
-        3  lower  sends ack 1
-        3  lower  orders its gate to open
-        3  lower  the keeper presses open
-        3  lower  orders its gate to open
-        3  lower  gate is 1/3 open
-        4  upper  receives ack 1
-        4  upper  saves its record: waiting 1
-        4  lower  gate is 2/3 open
-        5  lower  gate is fully open
-        9  lower  the keeper presses open
-        9  lower  orders its gate to open
-        9  lower  the keeper presses open
-        9  lower  orders its gate to open
-       10  --- the faults stop ---
-       13  lower  orders its gate to close
-       14  lower  gate is 2/3 open
-       15  lower  gate is 1/3 open
-       16  lower  gate is shut
-       16  lower  saves its record: offering 2
-       16  lower  sends grant 2
-       17  upper  receives grant 2
-       17  upper  saves its record: holding 2
-       17  upper  sends ack 2
-       17  upper  orders its gate to open
-       17  upper  gate is 1/3 open
-       18  lower  receives ack 2
-       18  lower  saves its record: waiting 2
-       18  upper  gate is 2/3 open
-       19  upper  gate is fully open
-
-    handovers   2
-    messages    4 sent, 0 lost, 0 delayed, 0 repeated
-    crashes     0
-    old grants  0 refused
-    recovery    within 10 ticks of the faults stopping
-    The two gates were never open together.
-
-    """
+  events: List<Text> = [
+    opening,
+    "    3  lower  receives grant 1",
+    "    3  lower  saves its record: holding 1",
+    "    3  lower  sends ack 1",
+    "    3  lower  orders its gate to open",
+    "    3  lower  the keeper presses open",
+    "    3  lower  orders its gate to open",
+    "    3  lower  gate is 1/3 open",
+    finishes_opening(4, :lower, 1),
+    "    9  lower  the keeper presses open",
+    "    9  lower  orders its gate to open",
+    "    9  lower  the keeper presses open",
+    "    9  lower  orders its gate to open",
+    "   10  --- the faults stop ---",
+    "   13  lower  orders its gate to close",
+    hands_over(14, :lower, 2),
+  ]
+  summary = Summary { handovers: 2, sent: 4, recovery: 10 }
+  stdout = printout(events, summary)
   with_tool(() => expect run_command("play -", input: text) == CommandResult { stdout })
 }
 
@@ -662,52 +488,20 @@ test "a crash forgets a press, and a controller that's down takes none" with sce
     11 lower open
     13 lower start
     """
-  stdout = """
-        1  upper  starts from its record: holding 0
-        1  lower  starts from its record: waiting 0
-        1  upper  orders its gate to close
-        2  upper  saves its record: offering 1
-        2  upper  sends grant 1
-        3  lower  receives grant 1
-        3  lower  saves its record: holding 1
-        3  lower  sends ack 1
-        3  lower  orders its gate to open
-        3  lower  gate is 1/3 open
-        4  upper  receives ack 1
-        4  upper  saves its record: waiting 1
-        4  lower  gate is 2/3 open
-        5  lower  gate is fully open
-        9  lower  orders its gate to close
-       10  lower  the keeper presses open
-       10  lower  orders its gate to open
-       10  lower  CRASHES
-       13  lower  starts from its record: holding 1
-       13  lower  orders its gate to close
-       14  --- the faults stop ---
-       14  lower  gate is 2/3 open
-       15  lower  gate is 1/3 open
-       16  lower  gate is shut
-       16  lower  saves its record: offering 2
-       16  lower  sends grant 2
-       17  upper  receives grant 2
-       17  upper  saves its record: holding 2
-       17  upper  sends ack 2
-       17  upper  orders its gate to open
-       17  upper  gate is 1/3 open
-       18  lower  receives ack 2
-       18  lower  saves its record: waiting 2
-       18  upper  gate is 2/3 open
-       19  upper  gate is fully open
-
-    handovers   2
-    messages    4 sent, 0 lost, 0 delayed, 0 repeated
-    crashes     1
-    old grants  0 refused
-    recovery    within 6 ticks of the faults stopping
-    The two gates were never open together.
-    line 5 is unmet
-
-    """
+  events: List<Text> = [
+    opening,
+    takes_over(3, :lower, 1),
+    "    9  lower  orders its gate to close",
+    "   10  lower  the keeper presses open",
+    "   10  lower  orders its gate to open",
+    "   10  lower  CRASHES",
+    "   13  lower  starts from its record: holding 1",
+    "   13  lower  orders its gate to close",
+    "   14  --- the faults stop ---",
+    hands_over(14, :lower, 2),
+  ]
+  summary = Summary { handovers: 2, sent: 4, crashes: 1, recovery: 6 }
+  stdout = printout(events, summary) + "line 5 is unmet\n"
   with_tool(() => expect play_file(text) == CommandResult { exit_code: 3, stdout })
 }
 
@@ -718,50 +512,19 @@ test "a holder that has just restarted takes a press" with scenarios {
     8 lower start
     6 lower crash
     """
-  stdout = """
-        1  upper  starts from its record: holding 0
-        1  lower  starts from its record: waiting 0
-        1  upper  orders its gate to close
-        2  upper  saves its record: offering 1
-        2  upper  sends grant 1
-        3  lower  receives grant 1
-        3  lower  saves its record: holding 1
-        3  lower  sends ack 1
-        3  lower  orders its gate to open
-        3  lower  gate is 1/3 open
-        4  upper  receives ack 1
-        4  upper  saves its record: waiting 1
-        4  lower  gate is 2/3 open
-        5  lower  gate is fully open
-        6  lower  CRASHES
-        8  lower  starts from its record: holding 1
-        8  lower  the keeper presses open
-        8  lower  orders its gate to open
-        9  --- the faults stop ---
-       12  lower  orders its gate to close
-       13  lower  gate is 2/3 open
-       14  lower  gate is 1/3 open
-       15  lower  gate is shut
-       15  lower  saves its record: offering 2
-       15  lower  sends grant 2
-       16  upper  receives grant 2
-       16  upper  saves its record: holding 2
-       16  upper  sends ack 2
-       16  upper  orders its gate to open
-       16  upper  gate is 1/3 open
-       17  lower  receives ack 2
-       17  lower  saves its record: waiting 2
-       17  upper  gate is 2/3 open
-       18  upper  gate is fully open
-
-    handovers   2
-    messages    4 sent, 0 lost, 0 delayed, 0 repeated
-    crashes     1
-    old grants  0 refused
-    recovery    within 10 ticks of the faults stopping
-    The two gates were never open together.
-
-    """
+  events: List<Text> = [
+    opening,
+    takes_over(3, :lower, 1),
+    "    6  lower  CRASHES",
+    "    8  lower  starts from its record: holding 1",
+    "    8  lower  the keeper presses open",
+    "    8  lower  orders its gate to open",
+    "    9  --- the faults stop ---",
+    "   12  lower  orders its gate to close",
+    hands_over(13, :lower, 2),
+  ]
+  summary = Summary { handovers: 2, sent: 4, crashes: 1, recovery: 10 }
+  stdout = printout(events, summary)
   with_tool(() => expect play_file(text) == CommandResult { stdout })
 }
 
@@ -771,15 +534,8 @@ test "a press at a shut, jammed gate leaves the longest recovery" with scenarios
     1 upper open
     1 upper jam
     """
-  stdout = """
-    handovers   1
-    messages    2 sent, 0 lost, 0 delayed, 0 repeated
-    crashes     0
-    old grants  0 refused
-    recovery    within 13 ticks of the faults stopping
-    The two gates were never open together.
-
-    """
+  summary = Summary { handovers: 1, sent: 2, recovery: 13 }
+  stdout = summary.text()
   with_tool(() => expect run_command("play - -q", input: text) == CommandResult { stdout })
 }
 
@@ -802,31 +558,16 @@ test "a press at the shut gate while the other is open shows nothing, and is unm
 
 test "a carriage return ends a comment, and the fault after it is played" with scenarios {
   text = "ticks 5 # c\r1 upper crash\r"
-  stdout = """
-    handovers   1
-    messages    2 sent, 0 lost, 0 delayed, 0 repeated
-    crashes     1
-    old grants  0 refused
-    recovery    within 5 ticks of the faults stopping
-    The two gates were never open together.
-
-    """
+  summary = Summary { handovers: 1, sent: 2, crashes: 1, recovery: 5 }
+  stdout = summary.text()
   with_tool(() => expect play_exactly(text, "-q") == CommandResult { stdout })
 }
 
 test "a script with carriage returns may begin with a comment" with scenarios {
   text = "# Every line ends in a carriage return.\rticks 8\r\r"
     + "3 lower grant 1 lose # the first try\r4 upper start\r"
-  stdout = """
-    handovers   2
-    messages    5 sent, 1 lost, 0 delayed, 0 repeated
-    crashes     0
-    old grants  0 refused
-    recovery    within 11 ticks of the faults stopping
-    The two gates were never open together.
-    line 5 is unmet
-
-    """
+  summary = Summary { handovers: 2, sent: 5, lost: 1, recovery: 11 }
+  stdout = summary.text() + "line 5 is unmet\n"
   with_tool(
     () => expect run_command("play - -q", input: text) == CommandResult { exit_code: 3, stdout }
   )
@@ -844,16 +585,8 @@ test "an error's line number counts every kind of line ending" with scenarios {
 test "a form feed or a line separator ends no comment" with scenarios {
   text =
     "ticks 6\r\n# still a comment:\u{c}1 upper crash\u{2028}2 lower crash\r\n\r\n4 upper start\r\n"
-  stdout = """
-    handovers   2
-    messages    4 sent, 0 lost, 0 delayed, 0 repeated
-    crashes     0
-    old grants  0 refused
-    recovery    within 9 ticks of the faults stopping
-    The two gates were never open together.
-    line 4 is unmet
-
-    """
+  summary = Summary { handovers: 2, sent: 4, recovery: 9 }
+  stdout = summary.text() + "line 4 is unmet\n"
   with_tool(() => expect play_exactly(text, "-q") == CommandResult { exit_code: 3, stdout })
 }
 
@@ -870,80 +603,55 @@ test "a second delay doesn't change a message's place" with scenarios {
     20 lower grant 1 pass
     20 lower grant 1 delay 22
     """
-  stdout = """
-        1  upper  starts from its record: holding 0
-        1  lower  starts from its record: waiting 0
-        1  upper  orders its gate to close
-        2  upper  saves its record: offering 1
-        2  upper  sends grant 1
-        3  lower  (incoming grant 1 is delayed until tick 18)
-        6  upper  sends grant 1
-        7  lower  (incoming grant 1 will come again at tick 20)
-        7  lower  receives grant 1
-        7  lower  saves its record: holding 1
-        7  lower  sends ack 1
-        7  lower  orders its gate to open
-        7  lower  gate is 1/3 open
-        8  upper  (incoming ack 1 is delayed until tick 20)
-        8  lower  gate is 2/3 open
-        9  lower  gate is fully open
-       10  upper  sends grant 1
-       11  lower  (incoming grant 1 is delayed until tick 20)
-       13  lower  orders its gate to close
-       14  upper  sends grant 1
-       14  lower  gate is 2/3 open
-       15  lower  receives grant 1, an old copy
-       15  lower  sends ack 1
-       15  lower  gate is 1/3 open
-       16  upper  receives ack 1
-       16  upper  saves its record: waiting 1
-       16  lower  gate is shut
-       16  lower  saves its record: offering 2
-       16  lower  sends grant 2
-       17  upper  receives grant 2
-       17  upper  saves its record: holding 2
-       17  upper  sends ack 2
-       17  upper  orders its gate to open
-       17  upper  gate is 1/3 open
-       18  lower  (incoming grant 1 is delayed until tick 20)
-       18  lower  receives ack 2
-       18  lower  saves its record: waiting 2
-       18  upper  gate is 2/3 open
-       19  upper  gate is fully open
-       20  lower  (incoming grant 1 is lost)
-       20  lower  receives grant 1, an old copy
-       20  lower  sends ack 1
-       20  upper  receives ack 1
-       20  lower  (incoming grant 1 is delayed until tick 22)
-       21  --- the faults stop ---
-       21  upper  receives ack 1
-       22  lower  receives grant 1, an old copy
-       22  lower  sends ack 1
-       23  upper  receives ack 1
-       23  upper  orders its gate to close
-       24  upper  gate is 2/3 open
-       25  upper  gate is 1/3 open
-       26  upper  gate is shut
-       26  upper  saves its record: offering 3
-       26  upper  sends grant 3
-       27  lower  receives grant 3
-       27  lower  saves its record: holding 3
-       27  lower  sends ack 3
-       27  lower  orders its gate to open
-       27  lower  gate is 1/3 open
-       28  upper  receives ack 3
-       28  upper  saves its record: waiting 3
-       28  lower  gate is 2/3 open
-       29  lower  gate is fully open
+  events: List<Text> = [
+    opening,
+    "    3  lower  (incoming grant 1 is delayed until tick 18)",
+    "    6  upper  sends grant 1",
+    "    7  lower  (incoming grant 1 will come again at tick 20)",
+    accepts(7, :lower, 1),
+    "    8  upper  (incoming ack 1 is delayed until tick 20)",
+    "    8  lower  gate is 2/3 open",
+    "    9  lower  gate is fully open",
+    "   10  upper  sends grant 1",
+    "   11  lower  (incoming grant 1 is delayed until tick 20)",
+    "   13  lower  orders its gate to close",
+    "   14  upper  sends grant 1",
+    "   14  lower  gate is 2/3 open",
+    "   15  lower  receives grant 1, an old copy",
+    "   15  lower  sends ack 1",
+    "   15  lower  gate is 1/3 open",
+    "   16  upper  receives ack 1",
+    "   16  upper  saves its record: waiting 1",
+    "   16  lower  gate is shut",
+    "   16  lower  saves its record: offering 2",
+    "   16  lower  sends grant 2",
+    accepts(17, :upper, 2),
+    "   18  lower  (incoming grant 1 is delayed until tick 20)",
+    finishes_opening(18, :upper, 2),
+    "   20  lower  (incoming grant 1 is lost)",
+    "   20  lower  receives grant 1, an old copy",
+    "   20  lower  sends ack 1",
+    "   20  upper  receives ack 1",
+    "   20  lower  (incoming grant 1 is delayed until tick 22)",
+    "   21  --- the faults stop ---",
+    "   21  upper  receives ack 1",
+    "   22  lower  receives grant 1, an old copy",
+    "   22  lower  sends ack 1",
+    "   23  upper  receives ack 1",
+    "   23  upper  orders its gate to close",
+    hands_over(24, :upper, 3),
+  ]
+  summary = Summary {
+    handovers: 3,
+    sent: 12,
+    lost: 1,
+    delayed: 5,
+    repeated: 1,
+    old_grants: 3,
+    recovery: 9,
+  }
 
-    handovers   3
-    messages    12 sent, 1 lost, 5 delayed, 1 repeated
-    crashes     0
-    old grants  3 refused
-    recovery    within 9 ticks of the faults stopping
-    The two gates were never open together.
-
-    """
+  stdout = printout(events, summary)
   with_tool(() => expect play_file(text) == CommandResult { stdout })
 }
 
@@ -958,80 +666,46 @@ test "a copy comes after its original, and before the reply" with scenarios {
     13 upper ack 1 delay 14
     13 upper grant 2 delay 14
     """
-  stdout = """
-        1  upper  starts from its record: holding 0
-        1  lower  starts from its record: waiting 0
-        1  upper  orders its gate to close
-        2  upper  saves its record: offering 1
-        2  upper  sends grant 1
-        3  lower  (incoming grant 1 will come again at tick 12)
-        3  lower  receives grant 1
-        3  lower  saves its record: holding 1
-        3  lower  sends ack 1
-        3  lower  orders its gate to open
-        3  lower  gate is 1/3 open
-        4  upper  (incoming ack 1 is delayed until tick 14)
-        4  lower  gate is 2/3 open
-        5  lower  gate is fully open
-        6  upper  sends grant 1
-        7  lower  (incoming grant 1 is delayed until tick 14)
-        9  lower  orders its gate to close
-       10  upper  sends grant 1
-       10  lower  gate is 2/3 open
-       11  lower  receives grant 1, an old copy
-       11  lower  sends ack 1
-       11  lower  gate is 1/3 open
-       12  lower  (incoming grant 1 will come again at tick 14)
-       12  lower  receives grant 1, an old copy
-       12  lower  sends ack 1
-       12  upper  receives ack 1
-       12  upper  saves its record: waiting 1
-       12  lower  gate is shut
-       12  lower  saves its record: offering 2
-       12  lower  sends grant 2
-       13  upper  (incoming ack 1 is delayed until tick 14)
-       13  upper  (incoming grant 2 is delayed until tick 14)
-       14  upper  receives ack 1
-       14  lower  receives grant 1, an old copy
-       14  lower  sends ack 1
-       14  lower  receives grant 1, an old copy
-       14  lower  sends ack 1
-       14  upper  receives ack 1
-       14  upper  receives grant 2
-       14  upper  saves its record: holding 2
-       14  upper  sends ack 2
-       14  upper  orders its gate to open
-       14  upper  gate is 1/3 open
-       15  --- the faults stop ---
-       15  upper  receives ack 1
-       15  upper  receives ack 1
-       15  lower  receives ack 2
-       15  lower  saves its record: waiting 2
-       15  upper  gate is 2/3 open
-       16  upper  gate is fully open
-       20  upper  orders its gate to close
-       21  upper  gate is 2/3 open
-       22  upper  gate is 1/3 open
-       23  upper  gate is shut
-       23  upper  saves its record: offering 3
-       23  upper  sends grant 3
-       24  lower  receives grant 3
-       24  lower  saves its record: holding 3
-       24  lower  sends ack 3
-       24  lower  orders its gate to open
-       24  lower  gate is 1/3 open
-       25  upper  receives ack 3
-       25  upper  saves its record: waiting 3
-       25  lower  gate is 2/3 open
-       26  lower  gate is fully open
-
-    handovers   3
-    messages    12 sent, 0 lost, 4 delayed, 2 repeated
-    crashes     0
-    old grants  4 refused
-    recovery    within 12 ticks of the faults stopping
-    The two gates were never open together.
-
-    """
+  events: List<Text> = [
+    opening,
+    "    3  lower  (incoming grant 1 will come again at tick 12)",
+    accepts(3, :lower, 1),
+    "    4  upper  (incoming ack 1 is delayed until tick 14)",
+    "    4  lower  gate is 2/3 open",
+    "    5  lower  gate is fully open",
+    "    6  upper  sends grant 1",
+    "    7  lower  (incoming grant 1 is delayed until tick 14)",
+    "    9  lower  orders its gate to close",
+    "   10  upper  sends grant 1",
+    "   10  lower  gate is 2/3 open",
+    "   11  lower  receives grant 1, an old copy",
+    "   11  lower  sends ack 1",
+    "   11  lower  gate is 1/3 open",
+    "   12  lower  (incoming grant 1 will come again at tick 14)",
+    "   12  lower  receives grant 1, an old copy",
+    "   12  lower  sends ack 1",
+    "   12  upper  receives ack 1",
+    "   12  upper  saves its record: waiting 1",
+    "   12  lower  gate is shut",
+    "   12  lower  saves its record: offering 2",
+    "   12  lower  sends grant 2",
+    "   13  upper  (incoming ack 1 is delayed until tick 14)",
+    "   13  upper  (incoming grant 2 is delayed until tick 14)",
+    "   14  upper  receives ack 1",
+    "   14  lower  receives grant 1, an old copy",
+    "   14  lower  sends ack 1",
+    "   14  lower  receives grant 1, an old copy",
+    "   14  lower  sends ack 1",
+    "   14  upper  receives ack 1",
+    accepts(14, :upper, 2),
+    "   15  --- the faults stop ---",
+    "   15  upper  receives ack 1",
+    "   15  upper  receives ack 1",
+    finishes_opening(15, :upper, 2),
+    "   20  upper  orders its gate to close",
+    hands_over(21, :upper, 3),
+  ]
+  summary = Summary { handovers: 3, sent: 12, delayed: 4, repeated: 2, old_grants: 4, recovery: 12 }
+  stdout = printout(events, summary)
   with_tool(() => expect run_command("play -", input: text) == CommandResult { stdout })
 }
