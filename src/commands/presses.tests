@@ -1,7 +1,7 @@
 // The keeper's presses.
 import server/scenarios { CommandResult, run_command }
 import ../main { play_file, with_tool }
-import ./output { Summary, finishes_opening, hands_over, opening, printout, takes_over }
+import ./output { Summary, accepts, finishes_opening, hands_over, opening, printout, takes_over }
 
 test "a press turns back a gate that was one tick from shut" with scenarios {
   text = """
@@ -147,4 +147,62 @@ test "a press at the shut gate while the other is open shows nothing, and is unm
     stdout = play_file("ticks 20").stdout + "line 2 is unmet\n"
     expect play_file("ticks 20\n6 upper open") == CommandResult { exit_code: 3, stdout }
   })
+}
+
+test "a press is unmet while a grant is on its way, or the other side holds" with scenarios {
+  text = """
+    # Neither side has authority at tick 4, and the lower side has it at tick 8.
+    ticks 8
+    3 lower cut
+    4 upper open
+    4 lower open
+    8 upper open
+    """
+  events: List<Text> = [
+    opening,
+    "    3  lower  (incoming grant 1 is lost)",
+    "    6  upper  sends grant 1",
+    accepts(7, :lower, 1),
+    "    8  upper  receives ack 1",
+    "    8  upper  saves its record: waiting 1",
+    "    8  lower  gate is 2/3 open",
+    "    9  --- the faults stop ---",
+    "    9  lower  gate is fully open",
+    "   13  lower  orders its gate to close",
+    hands_over(14, :lower, 2),
+  ]
+  summary = Summary { handovers: 2, sent: 5, lost: 1, recovery: 11 }
+  stdout = printout(events, summary) + "line 4 is unmet\nline 5 is unmet\nline 6 is unmet\n"
+  with_tool(() => expect play_file(text) == CommandResult { exit_code: 3, stdout })
+}
+
+test "a press doesn't stop a gate that's closing while its controller is down" with scenarios {
+  text = """
+    # The motor shuts the gate while its controller is down.
+    ticks 13
+    3 lower grant 1 copy 11
+    9 lower crash
+    10 lower open
+    11 lower grant 1 pass
+    """
+  events: List<Text> = [
+    opening,
+    "    3  lower  (incoming grant 1 will come again at tick 11)",
+    takes_over(3, :lower, 1),
+    "    9  lower  orders its gate to close",
+    "    9  lower  CRASHES",
+    "   10  lower  gate is 2/3 open",
+    "   11  lower  is down, and misses grant 1",
+    "   11  lower  gate is 1/3 open",
+    "   12  lower  gate is shut",
+    "   14  --- the faults stop ---",
+    "   14  lower  starts from its record: holding 1",
+    "   14  lower  orders its gate to close",
+    "   15  lower  saves its record: offering 2",
+    "   15  lower  sends grant 2",
+    takes_over(16, :upper, 2),
+  ]
+  summary = Summary { handovers: 2, sent: 4, lost: 1, repeated: 1, crashes: 1, recovery: 5 }
+  stdout = printout(events, summary) + "line 5 is unmet\n"
+  with_tool(() => expect play_file(text) == CommandResult { exit_code: 3, stdout })
 }

@@ -10,14 +10,10 @@ fn refusal(message: Str) -> CommandResult {
 
 test "a wrong command line is refused" with scenarios {
   with_tool(() => {
-    expect run_command("run --ticks -1") == CommandResult {
-      exit_code: 2,
-      stderr: "chamber: --ticks: can't be negative (see --help)\n",
-    }
-
+    expect run_command("run --ticks -1") == refusal("--ticks: can't be negative (see --help)")
+    expect run_command("sweep --seeds 0") == refusal("--seeds: has to be at least 1 (see --help)")
     for arguments in [
       "",
-      "sweep --seeds 0",
       "record --ticks -1",
       "run --scenario flood",
       "run --seed 9223372036854775808",
@@ -40,6 +36,7 @@ test "a script that's malformed, empty or unreadable exits with 2" with scenario
     expect run_command("play -", input: "ticks 10\n2-4 upper crash\n")
       == refusal("line 2: only jam and cut take a range of ticks")
     expect run_command("play -") == refusal("the script is empty")
+    expect run_command("play -", input: "# ticks 3\n\n") == refusal("the script is empty")
     expect run_command("play gone.txt") == refusal(`"gone.txt": no such file or folder`)
   })
 }

@@ -1,6 +1,7 @@
 // What `run` and `sweep` print.
 import server/scenarios { CommandResult, run_command }
 import ../main { with_tool }
+import ./output { Summary, opening, printout, takes_over }
 
 // The numbers in a summary, in the order that it prints them. The recovery time is the last.
 fn numbers_in(summary: Str) -> List<Int> { summary.words().filter_map(word => word.to_int()) }
@@ -66,6 +67,28 @@ test "a storm's trace shows each fault, and --quiet leaves just its summary" wit
   })
 }
 
+test "a run with no faulty ticks is one handover" with scenarios {
+  events: List<Text> = ["    1  --- the faults stop ---", opening, takes_over(3, :lower, 1)]
+  stdout = printout(events, Summary { handovers: 1, sent: 2, recovery: 5 })
+  with_tool(() => expect run_command("run --scenario calm --ticks 0") == CommandResult { stdout })
+}
+
+test "a longer storm's summary counts every kind of fault" with scenarios {
+  summary = Summary {
+    handovers: 14,
+    sent: 66,
+    lost: 30,
+    delayed: 26,
+    repeated: 41,
+    crashes: 15,
+    old_grants: 20,
+    recovery: 8,
+  }
+
+  stdout = summary.text()
+  with_tool(() => expect run_command("run --seed 8 --ticks 200 -q") == CommandResult { stdout })
+}
+
 test "messages that are delayed past the end of the faults don't come early" with scenarios {
   with_tool(() => {
     expect run_command("run --scenario slow --seed 1 --ticks 7").stdout.contains("""
@@ -95,6 +118,13 @@ test "a sweep adds up its runs" with scenarios {
     expect run_command("sweep --scenario blackout --ticks 3 --seeds 3") == CommandResult { stdout }
     expect run_command("sweep --seeds 1").stdout
       == "runs        1\n" + run_command("run --seed 1 --quiet").stdout
+  })
+}
+
+test "a sweep counts each lost repeat of a grant" with scenarios {
+  stdout = "runs        4\n" + Summary { handovers: 4, sent: 16, lost: 8, recovery: 6 }.text()
+  with_tool(() => {
+    expect run_command("sweep --scenario blackout --seeds 4 --ticks 7") == CommandResult { stdout }
   })
 }
 

@@ -27,3 +27,11 @@ test "a form feed or a line separator ends no comment" with scenarios {
   stdout = summary.text() + "line 4 is unmet\n"
   with_tool(() => expect play_exactly(text, "-q") == CommandResult { exit_code: 3, stdout })
 }
+
+test "a script may have a byte order mark, odd spaces and odd numbers" with scenarios {
+  text = "\u{feff}ticks\u{a0}6\n3-3 lower jam#one tick\n3 lower grant 0 lose\n"
+    + "004\tupper ack 1 delay 9223372036854775807"
+  summary = Summary { handovers: 2, sent: 6, delayed: 1, old_grants: 1, recovery: 10 }
+  stdout = summary.text() + "line 3 is unmet\n"
+  with_tool(() => expect play_exactly(text, "-q") == CommandResult { exit_code: 3, stdout })
+}
