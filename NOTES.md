@@ -22,25 +22,12 @@ They hold for every seed and every script.
 13. A script gives the same output, line numbers and exit code with any of the three line endings.
 
 ## Other rules
-- The controllers take turns: each opens its gate, leaves it open for a while, and hands over. Boats
-  and water levels aren't modeled.
-- A handover has finished when the grant has been accepted and acknowledged, and the new holder's
-  gate is fully open.
-- Hardware doesn't lie. A save is whole or absent and is never lost, a sensor reads true, and the
-  network never alters or invents a message.
-- The upper controller starts with authority, under number 0, and both gates start shut.
-- A holder that restarts can't know what its gate was doing, so it ends its turn: it closes the gate
-  and hands over. That includes the upper controller's first start. So a handover whose new holder
-  crashes may never open that holder's gate fully, and it's the next one that finishes.
-- A gate's motor keeps following its last order while its controller is down.
-- Every grant is acknowledged, even an old copy, since the first acknowledgment may have been lost.
-- A newer grant coming back counts as an acknowledgment of the one that was sent.
+- Boats and water levels aren't modeled.
 - A message that reaches a controller that's down is lost.
 - A delayed message or a copy is held back until the tick that the trace names, even once the faults
   have stopped, and the run may end first. If it comes due during the faults, it can be lost,
   delayed or copied again.
-- The summary counts a handover once its grant is accepted. It counts every delay and every copy,
-  so those can outnumber the messages sent. A jam has no line in the trace, and no count.
+- A jam has no line in the trace, and no count in the summary.
 - A script's numbers are plain digits that fit in a signed 64-bit integer, its words are in lower
   case, and its white space is Unicode's. A comment may hold any bytes, and needs no space before it.
 - A script with nothing but comments and blank lines is empty. A second `ticks` line is malformed.
@@ -48,8 +35,7 @@ They hold for every seed and every script.
 - A range such as `5-5` is still a range, so it's only for `jam` and `cut`.
 - The order of a script's lines never reorders a tick's events. It only decides among lines that
   wait for the same event. So a `start` below a `crash` for the same tick still comes first.
-- A crash never interrupts a press. One in a message's handling comes before the tick's presses, and
-  leaves them unmet. One in the controller's own step comes after them, whatever its POINT.
+- A crash never interrupts a press, whatever its POINT.
 - A message line without a crash is met even if its controller is down. One that names a message
   that can't exist, such as `grant 0`, is unmet, and not malformed.
 - `record` leaves out a jam of a gate that had nowhere to go, a crash of a controller that was down,
