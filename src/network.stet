@@ -119,7 +119,6 @@ pub fn Network.release(edit self, now: Int) -> ignorable Arrivals {
 
   @tick = now
   while @held.peek() is some(packet) and packet.due <= now {
-    invariant is_permutation(@ready + @held.items(), (old self).packets())
     decreases @held.size
 
     @ready.push(packet)

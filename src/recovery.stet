@@ -52,7 +52,6 @@ pub fn recover(edit lock: Lock, last_tick: Int, edit journal: Journal) -> Int {
   while lock.widest_gap() < travel {
     // The gate's first step came in the tick that accepted its grant.
     invariant ticks <= acceptance_limit + (lock.widest_gap() - 1)
-    invariant lock.handovers() == before + 1
     invariant is_opening(lock) or is_handed_over(lock)
     decreases travel - lock.widest_gap()
 

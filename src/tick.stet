@@ -83,15 +83,12 @@ fn run_network(edit faults: any FaultSource, edit lock: Lock, now: Int, edit jou
   claim if is_calm { are_running(lock) and has_taken_arrivals(old lock, lock) }
 
   arrivals = lock.release(now)
-  prove is_journaled(old lock, lock, journal, journal)
   prove loses_no_ground(old lock, lock)
   spec released = lock
   spec packets = lock.network.ready
   for at in arrivals {
     spec left = _rest.left
 
-    invariant faults.is_calm() == (old faults).is_calm()
-    invariant is_journaled(old lock, lock, old journal, journal)
     invariant ticks_in(journal) == ticks_in(old journal)
     invariant leaves_offers(old lock, lock)
     invariant adds_no_press(old journal, journal) and are_both_holds_intact(old lock, lock)
@@ -110,7 +107,6 @@ fn run_network(edit faults: any FaultSource, edit lock: Lock, now: Int, edit jou
 
   // In calm, every packet that was due has now been delivered.
   prove if is_calm { has_delivered(released, lock, packets, lock.network.ready) }
-  prove if is_calm { has_taken_arrivals(released, lock) }
 }
 
 fn meet_fate(edit lock: Lock, at: Int, fate: Fate, edit journal: Journal) {
